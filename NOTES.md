@@ -1,0 +1,27 @@
+# Notes
+
+## Open questions
+- **What is "balance"?** It's taken to be two moments for each leg, in tonne-metres: trim (weight
+  times distance forward) and list (weight times distance to starboard). Height, slots, stack
+  weights and hull stress aren't checked. The limits are for the containers alone, so whoever
+  supplies them allows for the ship, its fuel and its ballast.
+- **Must a change that's told to wait have a chance?** Each total is judged by itself, from its best
+  and worst values, as the spec describes. So a change that needs a draft to commit for one limit,
+  and to be dropped for another, is told to wait, and is refused once that draft is settled. Finding
+  every such case early would mean trying every mix of the drafts.
+- **Who may settle a draft?** Only the planner who made it. A planner's name is taken on trust, so
+  it prevents slips, and a colleague can use it to drop a forgotten draft. The folder's permissions
+  decide who gets in.
+- **Can a draft commit on a full or failing disk?** No rule of the plan can stop a commit, but the
+  disk can. The draft then keeps its room, and the commit can be tried again.
+
+## Rules that must always hold
+1. Every leg stays within its weight and balance limits, whichever open drafts are committed and
+   whichever are dropped.
+2. Room that an uncommitted removal would free is never lent to another draft.
+3. A granted draft can always commit, and the commit makes just the change that was granted.
+4. I'm refused outright only if no mix of the open drafts would let my change through. If I'm told
+   to wait, I get a definite answer once the drafts that were named are settled.
+5. No container is aboard twice, or is removed twice, or is in two open drafts.
+6. A grant or a commit that I was told of is never lost or half made, whatever other planners do at
+   the same moment, and even if the program is killed or the power fails.
