@@ -1,0 +1,112 @@
+// The load plan: its cargo, its open drafts, and the best and worst totals that they could produce.
+part mixes
+
+import json { Json }
+import ./cargo { Container, Limit, Name, Total, load_of, total }
+
+// A change that has been granted. It takes charge of the containers that it would remove, so
+// nothing else can remove them, and exactly one of its two lists ends up aboard.
+pub data Draft { number: Int, planner: Name, removes: List<Container>, adds: List<Container> }
+
+pub Draft is Json
+
+pub type Outcome = committed | dropped
+
+// Returns the containers that this draft leaves aboard.
+pub fn Draft.leaves(self, outcome: Outcome) -> [Container] {
+  match outcome {
+    :committed => @adds
+    :dropped => @removes
+  }
+}
+
+// The lowest and highest values that one total could have.
+pub data Range { low: Total, high: Total }
+
+spec fn lowest(settled: [Container], drafts: [Draft], limit: Limit) -> Int {
+  load_of(settled, limit)
+    + drafts.sum(draft => min(load_of(draft.removes, limit), load_of(draft.adds, limit)))
+}
+
+spec fn highest(settled: [Container], drafts: [Draft], limit: Limit) -> Int {
+  load_of(settled, limit)
+    + drafts.sum(draft => max(load_of(draft.removes, limit), load_of(draft.adds, limit)))
+}
+
+spec fn is_within(settled: [Container], drafts: [Draft], limit: Limit) -> Bool {
+  limit.min.units <= lowest(settled, drafts, limit)
+    and highest(settled, drafts, limit) <= limit.max.units
+}
+
+fn range_of(settled: [Container], drafts: [Draft], limit: Limit) -> Range {
+  claim result.low == lowest(settled, drafts, limit)
+  claim result.high == highest(settled, drafts, limit)
+
+  certain = total(settled, limit)
+  var range = Range { low: certain, high: certain }
+  for draft in drafts {
+    (if_dropped, if_committed) = (total(draft.removes, limit), total(draft.adds, limit))
+    range.low += min(if_dropped, if_committed)
+    range.high += max(if_dropped, if_committed)
+  }
+
+  range
+}
+
+pub fn Range.fits(self, limit: Limit) -> Bool {
+  limit.min.units <= @low and @high <= limit.max.units
+}
+
+pub type Plan {
+  pub readonly limits: List<Limit>,
+  pub readonly settled: List<Container>,  // These are aboard whatever becomes of the drafts.
+  pub readonly drafts: List<Draft>,
+}
+  claim every limit in @limits { is_within(@settled, @drafts, limit) }
+
+pub type Unsound = outside_limit(Limit, Range)
+
+// Builds a plan from parts that came from outside, and fails unless they keep its rules.
+pub fn Plan.new(
+  take limits: List<Limit>,
+  take settled: List<Container>,
+  take drafts: List<Draft>,
+) -> Plan {
+  claim succeeds == every limit in old limits { is_within(old settled, old drafts, limit) }
+  claim if succeeds {
+    result.limits == old limits and result.settled == old settled and result.drafts == old drafts
+  }
+
+  for limit in limits {
+    range = range_of(settled, drafts, limit)
+    if not range.fits(limit) { fail Unsound.outside_limit(limit, range) }
+  }
+
+  Plan { limits, settled, drafts }
+}
+
+pub fn Plan.range(self, limit: Limit) -> Range { range_of(@settled, @drafts, limit) }
+
+// Returns the cargo that has been committed, which includes any that a draft would remove.
+pub fn Plan.aboard(self) -> List<Container> { @settled + @drafts.flat_map(draft => draft.removes) }
+
+pub type SettleError = not_open | belongs_to(Name)
+
+pub fn Plan.settle(edit self, number: Int, planner: Str, outcome: Outcome) {
+  // Its planner can always settle an open draft. No limit is looked at again.
+  claim succeeds
+    == ((old @drafts).first_where(draft => draft.number == number) is some(found)
+      and found.planner == planner)
+
+  claim if fails { self == old self }
+  claim @limits == old @limits
+  claim if succeeds and (old @drafts).find_where(draft => draft.number == number) is some(found) {
+    @drafts == (old @drafts).without(found)
+      and @settled == old @settled + (old @drafts)[found].leaves(outcome)
+  }
+
+  at = @drafts.find_where(draft => draft.number == number) else fail SettleError.not_open
+  if @drafts[at].planner != planner { fail SettleError.belongs_to(@drafts[at].planner) }
+  draft = @drafts.remove(at)
+  @settled.extend(draft.leaves(outcome))
+}
