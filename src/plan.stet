@@ -1,5 +1,5 @@
 // The load plan: its cargo, its open drafts, and the best and worst totals that they could produce.
-part mixes
+part admission, mixes
 
 import json { Json }
 import ./cargo { Container, Limit, Name, Total, load_of, total }
@@ -57,24 +57,47 @@ pub fn Range.fits(self, limit: Limit) -> Bool {
   limit.min.units <= @low and @high <= limit.max.units
 }
 
+// Drafts are numbered from 1 as they're granted, and a number is never used again.
+spec fn is_numbered(drafts: [Draft], granted: Int) -> Bool {
+  every at, draft in drafts {
+    1 <= draft.number <= granted and every before in 0..at { drafts[before].number < draft.number }
+  }
+}
+
 pub type Plan {
   pub readonly limits: List<Limit>,
   pub readonly settled: List<Container>,  // These are aboard whatever becomes of the drafts.
   pub readonly drafts: List<Draft>,
+  pub readonly granted: Size,  // This counts the drafts that there have ever been.
 }
   claim every limit in @limits { is_within(@settled, @drafts, limit) }
+  claim is_numbered(@drafts, @granted)
 
-pub type Unsound = outside_limit(Limit, Range)
+pub type Unsound = outside_limit(Limit, Range) | misnumbered
 
 // Builds a plan from parts that came from outside, and fails unless they keep its rules.
 pub fn Plan.new(
-  take limits: List<Limit>,
-  take settled: List<Container>,
-  take drafts: List<Draft>,
+  limits: [Limit],
+  settled: [Container],
+  drafts: [Draft] = [],
+  granted: Size = 0,
 ) -> Plan {
-  claim succeeds == every limit in old limits { is_within(old settled, old drafts, limit) }
+  claim succeeds
+    == (is_numbered(drafts, granted)
+      and every limit in limits { is_within(settled, drafts, limit) })
+
   claim if succeeds {
-    result.limits == old limits and result.settled == old settled and result.drafts == old drafts
+    result.limits == limits
+      and result.settled == settled
+      and result.drafts == drafts
+      and result.granted == granted
+  }
+
+  for at, draft in drafts {
+    invariant is_numbered(drafts[..at], granted)
+
+    previous = if at == 0 { 0 } else { drafts[at - 1].number }
+    if not (previous < draft.number <= granted) { fail Unsound.misnumbered }
   }
 
   for limit in limits {
@@ -82,7 +105,7 @@ pub fn Plan.new(
     if not range.fits(limit) { fail Unsound.outside_limit(limit, range) }
   }
 
-  Plan { limits, settled, drafts }
+  Plan { limits, settled, drafts, granted }
 }
 
 pub fn Plan.range(self, limit: Limit) -> Range { range_of(@settled, @drafts, limit) }
@@ -94,10 +117,7 @@ pub type SettleError = not_open | belongs_to(Name)
 
 pub fn Plan.settle(edit self, number: Int, planner: Str, outcome: Outcome) {
   // Its planner can always settle an open draft. No limit is looked at again.
-  claim succeeds
-    == ((old @drafts).first_where(draft => draft.number == number) is some(found)
-      and found.planner == planner)
-
+  claim succeeds == (old @drafts).any(draft => draft.number == number and draft.planner == planner)
   claim if fails { self == old self }
   claim @limits == old @limits
   claim if succeeds and (old @drafts).find_where(draft => draft.number == number) is some(found) {

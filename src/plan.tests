@@ -12,14 +12,12 @@ fn between(low: Amount, high: Amount) -> Range { Range { low: low.units, high: h
 
 // A is settled, ann would swap B for the lighter C, and bob would add D.
 fn busy_plan() -> Plan {
-  Plan.new(
-    [weight_limit, trim_limit],
-    [crate("A", 40)],
-    [
-      Draft { number: 1, planner: "ann", removes: [crate("B", 30)], adds: [crate("C", 20, 10)] },
-      Draft { number: 2, planner: "bob", removes: [], adds: [crate("D", 25, -4)] },
-    ],
-  )
+  drafts = [
+    Draft { number: 1, planner: "ann", removes: [crate("B", 30)], adds: [crate("C", 20, 10)] },
+    Draft { number: 2, planner: "bob", removes: [], adds: [crate("D", 25, -4)] },
+  ]
+
+  Plan.new([weight_limit, trim_limit], [crate("A", 40)], drafts, granted: 2)
 }
 
 test "a range covers the best and the worst mix" {
@@ -49,4 +47,65 @@ test "a plan can't start outside a limit" {
     weight_limit,
     between(100.001, 100.001),
   )
+}
+
+test "a plan can't start with a number that would be used twice" {
+  plan = busy_plan()
+  expect Plan.new([], [], plan.drafts, granted: 1) fails Unsound.misnumbered
+  expect Plan.new([], [], plan.drafts + plan.drafts, granted: 2) fails Unsound.misnumbered
+}
+
+fn adding(container: Container) -> Change { Change { adds: [container] } }
+fn removing(id: Name) -> Change { Change { removes: Set.of([id]) } }
+
+fn answer_to(change: Change) -> Answer {
+  var plan = busy_plan()
+  plan.propose("cy", change)
+}
+
+fn awaited(change: Change) -> List<Int> {
+  :wait(_, blockers) = answer_to(change) else panic("it wasn't told to wait")
+  blockers.map(blocker => blocker.number)
+}
+
+test "a change that just fits the worst mix is granted" {
+  expect answer_to(adding(crate("E", 5))) == :granted(3)
+  expect awaited(adding(crate("E", 5.001))) == [1, 2]
+}
+
+test "a change that just misses the best mix is refused" {
+  expect awaited(adding(crate("E", 40))) == [1, 2]
+  forecast = Forecast { limit: weight_limit, range: between(100.001, 135.001) }
+  expect answer_to(adding(crate("E", 40.001))) == :refused([:outside_limit(forecast)])
+}
+
+test "room from a removal is free only once that's committed" {
+  var plan = Plan.new([weight_limit], [crate("A", 100)])
+  expect plan.propose("ann", removing("A")) == :granted(1)
+  expect plan.propose(each("ann", "bob"), adding(crate("B", 0.001))) is :wait(_, _)
+  plan.settle(1, "ann", :committed)
+  expect plan.propose("bob", adding(crate("B", 100))) == :granted(2)
+}
+
+test "a draft may use the room that it frees itself, even to move a container" {
+  var plan = Plan.new([weight_limit], [crate("A", 100)])
+  expect plan.propose("ann", Change { ..removing("A"), adds: [crate(each("A", "B"), 100, 3)] })
+    == :granted(1)
+}
+
+test "a removal that would upset the balance is refused" {
+  var plan = Plan.new([trim_limit], [crate("fore", 50, 20), crate("aft", 50, -20)])
+  expect plan.propose("ann", removing(each("fore", "aft"))) is :refused([:outside_limit(_)])
+}
+
+test "a container in an open draft has to be waited for" {
+  expect awaited(removing(each("B", "C"))) == [1]
+  expect awaited(adding(crate("D", 1))) == [2]
+}
+
+test "a container has to be aboard to be removed, and ashore to be added" {
+  expect answer_to(removing("Z")) == :refused([:not_aboard("Z")])
+  expect answer_to(adding(crate("A", 1))) == :refused([:already_aboard("A")])
+  expect answer_to(Change { adds: [crate("E", 1), crate("E", 2)] })
+    == :refused([:already_aboard("E")])
 }

@@ -1,0 +1,178 @@
+// Decides whether a change is granted, is refused, or has to wait.
+part of plan
+
+// A change is made whole or not at all. Its removals come first, so it can move a container by
+// removing it and adding it again.
+pub data Change { removes: Set<Name> = Set(), adds: List<Container> = [] }
+
+// What a total could be if the change were committed, over every mix of the open drafts.
+pub data Forecast { limit: Limit, range: Range }
+
+// A reason for a refusal, which holds whatever becomes of the open drafts.
+pub type Obstacle = not_aboard(Name) | already_aboard(Name) | outside_limit(Forecast)
+
+// An open draft that makes a change uncertain.
+pub data Blocker {
+  number: Int,
+  planner: Name,
+  holds: List<Name>,             // The change's containers that this draft has too.
+  shifts: List<(Limit, Total)>,  // How far its commit would move each total that's in doubt.
+}
+
+pub type Answer =
+  | granted(number: Int)
+  | refused(obstacles: List<Obstacle>)
+  | wait(doubts: List<Forecast>, blockers: List<Blocker>)
+
+fn ids_of(containers: [Container]) -> Set<Name> {
+  Set.of(containers.map(container => container.id))
+}
+
+fn without_ids(containers: [Container], ids: Set<Name>) -> List<Container> {
+  containers.filter(container => not ids.has(container.id))
+}
+
+fn Draft.without_ids(self, ids: Set<Name>) -> Draft {
+  Draft { ..self, removes: without_ids(@removes, ids), adds: without_ids(@adds, ids) }
+}
+
+fn Draft.holds_any(self, ids: Set<Name>) -> Bool {
+  @removes.any(container => ids.has(container.id)) or @adds.any(container => ids.has(container.id))
+}
+
+fn Range.misses(self, limit: Limit) -> Bool { @high < limit.min.units or @low > limit.max.units }
+
+// Finds the containers that no mix would let this change remove or add.
+fn Plan.container_obstacles(self, change: Change) -> List<Obstacle> {
+  var always_aboard = ids_of(@settled), ever_aboard = ids_of(@settled)
+  for draft in @drafts {
+    (removed, added) = (ids_of(draft.removes), ids_of(draft.adds))
+    always_aboard.add_all(removed.intersection(added))
+    ever_aboard.add_all(removed.union(added))
+  }
+
+  var obstacles = List<Obstacle>(), taken = always_aboard.difference(change.removes)
+  for id in change.removes {
+    if not ever_aboard.has(id) { obstacles.push(:not_aboard(id)) }
+  }
+
+  for container in change.adds {
+    if taken.has(container.id) { obstacles.push(:already_aboard(container.id)) }
+    taken.add(container.id)
+  }
+
+  obstacles
+}
+
+// Returns a forecast for each limit that some mix would break.
+fn Plan.misfits(self, change: Change) -> List<Forecast> {
+  claim result.is_empty() == every limit in @limits {
+    is_within(
+      without_ids(@settled, change.removes) + change.adds,
+      @drafts.map(draft => draft.without_ids(change.removes)),
+      limit,
+    )
+  }
+
+  settled = without_ids(@settled, change.removes) + change.adds
+  drafts = @drafts.map(draft => draft.without_ids(change.removes))
+  @limits
+    .map(limit => Forecast { limit, range: range_of(settled, drafts, limit) })
+    .filter(forecast => not forecast.range.fits(forecast.limit))
+}
+
+// Returns the drafts that have one of the change's containers, or move a total that's in doubt.
+fn Plan.blockers(self, change: Change, doubts: [Forecast]) -> List<Blocker> {
+  named = change.removes.union(ids_of(change.adds))
+  @drafts
+    .map(draft => {
+      rest = draft.without_ids(change.removes)
+      Blocker {
+        number: draft.number,
+        planner: draft.planner,
+        holds: ids_of(draft.removes + draft.adds).keys().filter(id => named.has(id)),
+        shifts: doubts
+          .map(
+            doubt => (doubt.limit, total(rest.adds, doubt.limit) - total(rest.removes, doubt.limit))
+          )
+          .filter(((_, shift)) => shift != 0),
+      }
+    })
+    .filter(blocker => not (blocker.holds.is_empty() and blocker.shifts.is_empty()))
+}
+
+pub fn Plan.propose(edit self, planner: Name, change: Change) -> Answer {
+  claim if result is not :granted(_) { self == old self }
+
+  // A grant adds one draft, with the change that was asked for, and leaves the others alone.
+  claim if result is :granted(number) {
+    @limits == old @limits
+      and @settled == without_ids(old @settled, change.removes)
+      and @drafts
+        == old @drafts + [
+          Draft {
+            number,
+            planner,
+            removes: (old @settled).filter(container => change.removes.has(container.id)),
+            adds: change.adds,
+          },
+        ]
+  }
+
+  // A draft never makes room for others, under any limit, however much it would remove.
+  claim every limit in @limits {
+    lowest(@settled, @drafts, limit) <= lowest(old @settled, old @drafts, limit)
+      and highest(@settled, @drafts, limit) >= highest(old @settled, old @drafts, limit)
+  }
+
+  misfits = @misfits(change)
+  obstacles = @container_obstacles(change)
+    + misfits
+      .filter(forecast => forecast.range.misses(forecast.limit))
+      .map(forecast => Obstacle.outside_limit(forecast))
+  if not obstacles.is_empty() { return :refused(obstacles) }
+
+  named = change.removes.union(ids_of(change.adds))
+  if not misfits.is_empty() or @drafts.any(draft => draft.holds_any(named)) {
+    return :wait(misfits, @blockers(change, misfits))
+  }
+
+  removes = @settled.filter(container => change.removes.has(container.id))
+  draft = Draft { number: @granted + 1, planner, removes, adds: change.adds }
+  staying = without_ids(@settled, change.removes)
+
+  // No draft has a container that's being removed, so the forecasts were of these same drafts.
+  prove @drafts.map(other => other.without_ids(change.removes)) == @drafts
+  prove every limit in @limits { is_within(staying + change.adds, @drafts, limit) }
+  prove every limit in @limits {
+    lowest(staying, @drafts + [draft], limit)
+        == min(lowest(@settled, @drafts, limit), lowest(staying + change.adds, @drafts, limit))
+      and highest(staying, @drafts + [draft], limit)
+        == max(highest(@settled, @drafts, limit), highest(staying + change.adds, @drafts, limit))
+  } by {
+    range_after_grant(@settled, staying, @drafts, draft, change.removes, limit)
+  }
+
+  self = Plan { ..self, settled: staying, drafts: @drafts + [draft], granted: draft.number }
+  :granted(@granted)
+}
+
+// Once a draft is open, each range covers both the old range and the draft's forecast.
+proof fn range_after_grant(
+  settled: [Container],
+  staying: [Container],
+  drafts: [Draft],
+  draft: Draft,
+  ids: Set<Name>,
+  limit: Limit,
+) {
+  require staying == settled.filter(container => not ids.has(container.id))
+  require draft.removes == settled.filter(container => ids.has(container.id))
+
+  claim lowest(staying, drafts + [draft], limit)
+    == min(lowest(settled, drafts, limit), lowest(staying + draft.adds, drafts, limit))
+  claim highest(staying, drafts + [draft], limit)
+    == max(highest(settled, drafts, limit), highest(staying + draft.adds, drafts, limit))
+
+  prove load_of(settled, limit) == load_of(staying, limit) + load_of(draft.removes, limit)
+}
