@@ -24,10 +24,6 @@ pub type Answer =
   | refused(obstacles: List<Obstacle>)
   | wait(doubts: List<Forecast>, blockers: List<Blocker>)
 
-fn ids_of(containers: [Container]) -> Set<Name> {
-  Set.of(containers.map(container => container.id))
-}
-
 fn without_ids(containers: [Container], ids: Set<Name>) -> List<Container> {
   containers.filter(container => not ids.has(container.id))
 }
@@ -44,8 +40,18 @@ fn Range.misses(self, limit: Limit) -> Bool { @high < limit.min.units or @low > 
 
 // Finds the containers that no mix would let this change remove or add.
 fn Plan.container_obstacles(self, change: Change) -> List<Obstacle> {
+  claim if result.is_empty() {
+    every id: Name {
+      copies(change.adds, id) + (if change.removes.has(id) { 0 } else { copies(@settled, id) }) <= 1
+    }
+  }
+
   var always_aboard = ids_of(@settled), ever_aboard = ids_of(@settled)
   for draft in @drafts {
+    invariant every id: Name {
+      if copies(@settled, id) > 0 { always_aboard.has(id) }
+    }
+
     (removed, added) = (ids_of(draft.removes), ids_of(draft.adds))
     always_aboard.add_all(removed.intersection(added))
     ever_aboard.add_all(removed.union(added))
@@ -56,7 +62,15 @@ fn Plan.container_obstacles(self, change: Change) -> List<Obstacle> {
     if not ever_aboard.has(id) { obstacles.push(:not_aboard(id)) }
   }
 
-  for container in change.adds {
+  for at, container in change.adds {
+    invariant if obstacles.is_empty() {
+      every id: Name {
+        copies(change.adds[..at], id)
+            + (if change.removes.has(id) { 0 } else { copies(@settled, id) })
+          <= if taken.has(id) { 1 } else { 0 }
+      }
+    }
+
     if taken.has(container.id) { obstacles.push(:already_aboard(container.id)) }
     taken.add(container.id)
   }
@@ -153,6 +167,7 @@ pub fn Plan.propose(edit self, planner: Name, change: Change) -> Answer {
     range_after_grant(@settled, staying, @drafts, draft, change.removes, limit)
   }
 
+  proof grant_repeats_nothing(@settled, staying, @drafts, draft, change.removes)
   self = Plan { ..self, settled: staying, drafts: @drafts + [draft], granted: draft.number }
   :granted(@granted)
 }
@@ -175,4 +190,38 @@ proof fn range_after_grant(
     == max(highest(settled, drafts, limit), highest(staying + draft.adds, drafts, limit))
 
   prove load_of(settled, limit) == load_of(staying, limit) + load_of(draft.removes, limit)
+}
+
+proof fn grant_repeats_nothing(
+  settled: [Container],
+  staying: [Container],
+  drafts: [Draft],
+  draft: Draft,
+  ids: Set<Name>,
+) {
+  require has_no_repeats(settled, drafts)
+  require staying == settled.filter(container => not ids.has(container.id))
+  require draft.removes == settled.filter(container => ids.has(container.id))
+  require every id: Name {
+    copies(draft.adds, id) + (if ids.has(id) { 0 } else { copies(settled, id) }) <= 1
+  }
+
+  require every other in drafts {
+    every container in other.removes + other.adds { copies(draft.adds, container.id) == 0 }
+  }
+
+  claim has_no_repeats(staying, drafts + [draft])
+
+  prove every id: Name { most_copies(staying, drafts + [draft], id) <= 1 } by {
+    prove most_copies(settled, drafts, id) <= 1
+    prove copies(staying, id) == if ids.has(id) { 0 } else { copies(settled, id) }
+    prove copies(draft.removes, id) == if ids.has(id) { copies(settled, id) } else { 0 }
+    prove if copies(draft.adds, id) > 0 {
+      every other in drafts {
+        copies(other.removes, id) == 0 and copies(other.adds, id) == 0
+      }
+    }
+
+    prove if copies(draft.adds, id) > 0 { most_copies(settled, drafts, id) == copies(settled, id) }
+  }
 }

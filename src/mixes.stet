@@ -55,3 +55,21 @@ pub proof fn extremes_are_reached(
     extremes_are_reached(settled, drafts[..drafts.size - 1], limit, is_highest)
   }
 }
+
+pub proof fn no_mix_has_a_container_twice(plan: Plan, mix: [Outcome], id: Name) {
+  require mix.size == plan.drafts.size
+
+  claim copies(cargo_of_mix(plan.settled, plan.drafts, mix), id) <= 1
+
+  mix_has_few_copies(plan.settled, plan.drafts, mix, id)
+}
+
+proof fn mix_has_few_copies(settled: [Container], drafts: [Draft], mix: [Outcome], id: Name) {
+  require mix.size == drafts.size
+
+  claim copies(cargo_of_mix(settled, drafts, mix), id) <= most_copies(settled, drafts, id)
+
+  if drafts.size > 0 {
+    mix_has_few_copies(settled, drafts[..drafts.size - 1], mix[..mix.size - 1], id)
+  }
+}

@@ -1,5 +1,5 @@
 // The load plan: its cargo, its open drafts, and the best and worst totals that they could produce.
-part admission, mixes
+part admission, ids, mixes
 
 import json { Json }
 import ./cargo { Container, Limit, Name, Total, load_of, total }
@@ -72,8 +72,9 @@ pub type Plan {
 }
   claim every limit in @limits { is_within(@settled, @drafts, limit) }
   claim is_numbered(@drafts, @granted)
+  claim has_no_repeats(@settled, @drafts)
 
-pub type Unsound = outside_limit(Limit, Range) | misnumbered
+pub type Unsound = outside_limit(Limit, Range) | repeated(Name) | misnumbered
 
 // Builds a plan from parts that came from outside, and fails unless they keep its rules.
 pub fn Plan.new(
@@ -84,6 +85,7 @@ pub fn Plan.new(
 ) -> Plan {
   claim succeeds
     == (is_numbered(drafts, granted)
+      and has_no_repeats(settled, drafts)
       and every limit in limits { is_within(settled, drafts, limit) })
 
   claim if succeeds {
@@ -100,6 +102,7 @@ pub fn Plan.new(
     if not (previous < draft.number <= granted) { fail Unsound.misnumbered }
   }
 
+  check_for_repeats(settled, drafts)
   for limit in limits {
     range = range_of(settled, drafts, limit)
     if not range.fits(limit) { fail Unsound.outside_limit(limit, range) }

@@ -55,6 +55,13 @@ test "a plan can't start with a number that would be used twice" {
   expect Plan.new([], [], plan.drafts + plan.drafts, granted: 2) fails Unsound.misnumbered
 }
 
+test "a plan can't start with a container in two places" {
+  plan = busy_plan()
+  expect Plan.new([], [crate("A", 1), crate("A", 2)]) fails Unsound.repeated("A")
+  id: Name = each("B", "C")
+  expect Plan.new([], [crate(id, 1)], plan.drafts, granted: 2) fails Unsound.repeated(id)
+}
+
 fn adding(container: Container) -> Change { Change { adds: [container] } }
 fn removing(id: Name) -> Change { Change { removes: Set.of([id]) } }
 
