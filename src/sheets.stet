@@ -1,0 +1,164 @@
+// The CSV files that planners supply: a voyage's limits, lists of cargo, and changes.
+import csv
+import ./cargo { Amount, Container, Limit, Measure, Metres, Name, Tonnes }
+import ./plan { Change }
+
+// The message gives the line that's at fault, if there's one.
+pub data BadSheet { message: Text }
+
+fn bad_row(row: csv.Reader, problem: Str) -> BadSheet {
+  BadSheet { message: "{problem}, on line {row.line}" }
+}
+
+fn read_row<T: csv.Csv + Owned>(row: csv.Reader) -> T {
+  row.decode<T>(csv.RecordOptions { trim_cells: true }) catch e {
+    fail BadSheet { message: e.text() }
+  }
+}
+
+// Asking for one column keeps an empty or mistaken file from passing for a sheet with no rows.
+fn for_each_row(text: Str, needed_column: Str, handle: fn(csv.Reader) fails BadSheet) {
+  {
+    var reader = csv.named_reader(text, ',')
+    reader.rename_columns(name => name.trim().lower_ascii())
+    if not reader.names.has(needed_column) {
+      fail BadSheet { message: "the first line has to name the columns, including {needed_column}" }
+    }
+
+    while reader.next() {
+      if not reader.row.all(cell => cell.is_blank()) { handle(reader) }
+    }
+  } catch csv.ParseError(e) {
+    fail BadSheet { message: "{e}" }
+  }
+}
+
+pub data Voyage { ports: List<Name> = [], limits: List<Limit> = [] }
+
+data LegRow {
+  from: Name,
+  to: Name,
+  min_weight: Amount,
+  max_weight: Amount,
+  min_trim: Amount,
+  max_trim: Amount,
+  min_list: Amount,
+  max_list: Amount,
+}
+
+LegRow is csv.Csv
+
+fn LegRow.bounds(self, measure: Measure) -> (Amount, Amount) {
+  match measure {
+    :weight => (@min_weight, @max_weight)
+    :trim => (@min_trim, @max_trim)
+    :list => (@min_list, @max_list)
+  }
+}
+
+fn Voyage.add_leg(edit self, row: csv.Reader) {
+  leg = read_row<LegRow>(row)
+  if @ports.is_empty() { @ports.push(leg.from) }
+  last = @ports.size - 1
+  if leg.from != @ports[last] {
+    fail bad_row(row, "a leg has to start where the last one ended, at {@ports[last]}")
+  }
+
+  if @ports.has(leg.to) {
+    fail bad_row(row, "the second call at {leg.to} needs a name of its own")
+  }
+
+  @ports.push(leg.to)
+  for measure in Measure.all {
+    (min, max) = leg.bounds(measure)
+    if min > max {
+      fail bad_row(row, "min_{measure.name} is above max_{measure.name}")
+    }
+
+    @limits.push(Limit { leg: last, measure, min, max })
+  }
+}
+
+pub fn read_voyage(text: Str) -> Voyage {
+  var voyage = Voyage {}
+  for_each_row(text, "from", row => voyage.add_leg(row))
+  if voyage.ports.is_empty() { fail BadSheet { message: "it has no legs" } }
+  voyage
+}
+
+data ContainerRow {
+  container: Name,
+  from: Name,
+  to: Name,
+  weight: Tonnes,
+  forward: Metres,
+  starboard: Metres,
+}
+
+ContainerRow is csv.Csv
+
+const stowage_columns: List<Text> = ["from", "to", "weight", "forward", "starboard"]
+
+fn read_container(row: csv.Reader, ports: [Name]) -> Container {
+  ContainerRow { container, from, to, weight, forward, starboard } = read_row<ContainerRow>(row)
+  load_port = ports.find(from) else fail bad_row(row, "the voyage doesn't call at {from}")
+  discharge_port = ports.find(to) else fail bad_row(row, "the voyage doesn't call at {to}")
+  if discharge_port <= load_port { fail bad_row(row, "{to} doesn't come after {from}") }
+  Container { id: container, load_port, discharge_port, weight, forward, starboard }
+}
+
+pub fn read_cargo(text: Str, ports: [Name]) -> List<Container> {
+  var containers = List<Container>()
+  for_each_row(text, "container", row => containers.push(read_container(row, ports)))
+  containers
+}
+
+pub fn write_cargo(containers: [Container], ports: [Name]) -> Text {
+  var sheet = csv.Writer.for_programs(',', line_ending: :lf)
+  sheet.write_header<ContainerRow>()
+  for container in containers.sorted_by(container => container.id[..]) {
+    sheet.write_row([
+      container.id,
+      ports[container.load_port],
+      ports[container.discharge_port],
+      container.weight.text().without_trailing_zeros(),
+      container.forward.text().without_trailing_zeros(),
+      container.starboard.text().without_trailing_zeros(),
+    ])
+  }
+
+  sheet.take_text()
+}
+
+type Action = add | remove
+data ActionRow { action: Action, container: Name }
+ActionRow is csv.Csv
+
+pub fn read_change(text: Str, ports: [Name]) -> Change {
+  var change = Change {}, seen = Set<(Action, Name)>()
+  for_each_row(text, "action", row => {
+    ActionRow { action, container } = read_row<ActionRow>(row)
+    if seen.has((action, container)) {
+      fail bad_row(row, "an earlier line also says to {action.name} {container}")
+    }
+
+    seen.add((action, container))
+    match action {
+      :add => change.adds.push(read_container(row, ports))
+      :remove => {
+        // Ignoring these cells would remove the whole of a journey that was meant to be shortened.
+        if stowage_columns.any(column => row.get(column) is some(cell) and not cell.is_blank()) {
+          fail bad_row(row, "a removal takes only the container's name")
+        }
+
+        change.removes.add(container)
+      }
+    }
+  })
+
+  if seen.is_empty() {
+    fail BadSheet { message: "it doesn't add or remove anything" }
+  }
+
+  change
+}

@@ -1,0 +1,97 @@
+const ports: List<Name> = ["Oslo", "Le Havre", "Cadiz"]
+const legs_header = "from,to,min_weight,max_weight,min_trim,max_trim,min_list,max_list\n"
+const change_header = "action,container,from,to,weight,forward,starboard\n"
+
+const crate = Container {
+  id: "A",
+  load_port: 1,
+  discharge_port: 2,
+  weight: 2.5,
+  forward: -10,
+  starboard: 0.25,
+}
+
+fn voyage_problem(rows: Str) -> Text {
+  _ = read_voyage(legs_header + rows) catch e { return e.message }
+  "none"
+}
+
+fn change_problem(rows: Str) -> Text {
+  _ = read_change(change_header + rows, ports) catch e { return e.message }
+  "none"
+}
+
+test "each leg gets a limit for each measure" {
+  voyage =
+    read_voyage(legs_header + "Oslo,Le Havre,1,2,-3,4,-5,6\nLe Havre,Cadiz,7,8,9,10,11,12.5\n")
+  expect voyage.ports == ports
+  expect voyage.limits == [
+    Limit { leg: 0, measure: :weight, min: 1, max: 2 },
+    Limit { leg: 0, measure: :trim, min: -3, max: 4 },
+    Limit { leg: 0, measure: :list, min: -5, max: 6 },
+    Limit { leg: 1, measure: :weight, min: 7, max: 8 },
+    Limit { leg: 1, measure: :trim, min: 9, max: 10 },
+    Limit { leg: 1, measure: :list, min: 11, max: 12.5 },
+  ]
+}
+
+test "the legs have to make one voyage" {
+  expect voyage_problem("") == "it has no legs"
+  expect voyage_problem("A,B,0,1,0,1,0,1\nC,D,0,1,0,1,0,1")
+    == "a leg has to start where the last one ended, at B, on line 3"
+  expect voyage_problem("A,B,0,1,0,1,0,1\nB,A,0,1,0,1,0,1")
+    == "the second call at A needs a name of its own, on line 3"
+  expect voyage_problem("A,B,0,1,2,1,0,1") == "min_trim is above max_trim, on line 2"
+}
+
+test "a change is read as a spreadsheet saves it" {
+  text = "\u{feff}Action, Container,From,To,Weight,Forward,Starboard,Note\r\n"
+    + "add, A ,Le Havre,Cadiz,2.5,-10,0.25,fragile\r\n,,,,,,,\r\nremove,A,,,,,,late\r\n"
+  expect read_change(text, ports) == Change { removes: Set.of(["A"]), adds: [crate] }
+  expect read_change("action,container\nremove,B", ports) == Change { removes: Set.of(["B"]) }
+}
+
+test "a mistake in a change is reported with its line" {
+  expect change_problem("") == "it doesn't add or remove anything"
+  expect change_problem("add,A,Oslo,Rome,1,0,0") == "the voyage doesn't call at Rome, on line 2"
+  expect change_problem("add,A,Cadiz,Oslo,1,0,0") == "Oslo doesn't come after Cadiz, on line 2"
+  expect change_problem("add,A,Oslo,Oslo,1,0,0") == "Oslo doesn't come after Oslo, on line 2"
+  expect change_problem("remove,A,Oslo,,,,")
+    == "a removal takes only the container's name, on line 2"
+  expect change_problem("remove,A,,,,,\nremove,A,,,,,")
+    == "an earlier line also says to remove A, on line 3"
+  expect change_problem("move,A,,,,,")
+    == "action: must be one of the allowed values (add, remove), on line 2"
+  expect change_problem("remove,A")
+    == "a row has a different number of cells than the header, on line 2"
+}
+
+test "a weight is never rounded, missing or negative" {
+  expect change_problem("add,A,Oslo,Cadiz,{each("0", "-1", "1000000.001")},0,0")
+    == "weight: must be above 0 and at most 1000000, on line 2"
+  expect change_problem("add,A,Oslo,Cadiz,{each("", "1.0001", "heavy")},0,0")
+    .starts_with("weight: ")
+}
+
+test "an empty file isn't an empty list of cargo" {
+  expect read_cargo("", ports) fails BadSheet {
+    message: "the first line has to name the columns, including container",
+  }
+}
+
+test "cargo reads back as it was written" (
+  id: Name,
+  weight: Tonnes,
+  forward: Metres,
+  starboard: Metres,
+) {
+  container = Container { ..crate, id, weight, forward, starboard }
+  expect read_cargo(write_cargo([container], ports), ports) == [container]
+}
+
+test "a damaged change is read or reported, without a panic" (position: u16, new_byte: u8?) {
+  var input = copy (change_header + "add,A,Oslo,Cadiz,2.5,-10,0.25\nremove,\"B\",,,,,\n").bytes
+  at = Int(position) % input.size
+  if new_byte is some(byte) { input[at] = byte } else { input.truncate(at) }
+  _ = read_change(input.utf8_lossy(), ports) catch _ { return }
+}
