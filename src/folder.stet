@@ -1,0 +1,85 @@
+// A voyage's folder, which planners take turns at by locking it. Everything is in one file that's
+// replaced whole, so a crash leaves either the old plan or the new one.
+import io
+import json { Json }
+import ./cargo { Container, Limit, Name }
+import ./plan { Draft, Plan }
+
+// All that's known about one voyage.
+pub data Book { ports: List<Name>, plan: Plan }
+
+data Saved {
+  ports: List<Name>,
+  limits: List<Limit>,
+  settled: List<Container>,
+  drafts: List<Draft>,
+  granted: Size,
+}
+
+Saved is Json { is_saved = true }
+
+pub type FolderError = no_voyage | has_voyage | damaged(Text)
+
+pub fn FolderError.message(self) -> Text {
+  match self {
+    :no_voyage => "there's no voyage here. Start one with init"
+    :has_voyage => "there's already a voyage here"
+    :damaged(reason) => "plan.json is damaged: {reason}"
+  }
+}
+
+fn plan_file(folder: Path) -> Path { "{folder}/plan.json" }
+
+fn encode(book: Book) -> Text {
+  plan = book.plan
+  json.encode(Saved {
+    ports: book.ports,
+    limits: plan.limits,
+    settled: plan.settled,
+    drafts: plan.drafts,
+    granted: plan.granted,
+  })
+}
+
+fn Saved.names_every_port(self) -> Bool {
+  containers = @settled + @drafts.flat_map(draft => draft.removes + draft.adds)
+  @limits.all(limit => limit.leg + 1 < @ports.size)
+    and containers.all(container => container.discharge_port < @ports.size)
+}
+
+fn decode(contents: [u8]) -> Book {
+  saved = json.decode_saved<Saved>(contents) catch e { fail FolderError.damaged("{e}") }
+  if not saved.names_every_port() { fail FolderError.damaged("a port is missing") }
+  plan = Plan.new(saved.limits, saved.settled, saved.drafts, saved.granted) catch _ {
+    fail FolderError.damaged("it breaks a limit, or repeats a container or a draft")
+  }
+
+  Book { ports: saved.ports, plan }
+}
+
+pub fn create(folder: Path, book: Book) {
+  io.make_folders(folder)
+  _lock = io.lock("{folder}/")
+  io.save_new(plan_file(folder), encode(book)) catch io.Error { reason: :exists, .. } {
+    fail FolderError.has_voyage
+  }
+}
+
+fn lock(folder: Path, shared: Bool) -> io.Lock {
+  io.lock("{folder}/", shared: shared) catch io.Error { reason: :missing, .. } {
+    fail FolderError.no_voyage
+  }
+}
+
+fn load(folder: Path) -> Book {
+  contents = io.read(plan_file(folder)) catch io.Error { reason: :missing, .. } {
+    fail FolderError.no_voyage
+  }
+
+  decode(contents)
+}
+
+pub fn read(folder: Path) -> Book {
+  _lock = lock(folder, shared: true)
+  load(folder)
+}
