@@ -2,11 +2,9 @@
 // replaced whole, so a crash leaves either the old plan or the new one.
 import io
 import json { Json }
+import ./book { Book, Closed }
 import ./cargo { Container, Limit, Name }
 import ./plan { Draft, Plan }
-
-// All that's known about one voyage.
-pub data Book { ports: List<Name>, plan: Plan }
 
 data Saved {
   ports: List<Name>,
@@ -14,16 +12,18 @@ data Saved {
   settled: List<Container>,
   drafts: List<Draft>,
   granted: Size,
+  closed: List<Closed>,
 }
 
 Saved is Json { is_saved = true }
 
-pub type FolderError = no_voyage | has_voyage | damaged(Text)
+pub type FolderError = no_voyage | has_voyage | replaced | damaged(Text)
 
 pub fn FolderError.message(self) -> Text {
   match self {
     :no_voyage => "there's no voyage here. Start one with init"
     :has_voyage => "there's already a voyage here"
+    :replaced => "the voyage was replaced while this command ran"
     :damaged(reason) => "plan.json is damaged: {reason}"
   }
 }
@@ -38,6 +38,7 @@ fn encode(book: Book) -> Text {
     settled: plan.settled,
     drafts: plan.drafts,
     granted: plan.granted,
+    closed: book.closed,
   })
 }
 
@@ -54,7 +55,7 @@ fn decode(contents: [u8]) -> Book {
     fail FolderError.damaged("it breaks a limit, or repeats a container or a draft")
   }
 
-  Book { ports: saved.ports, plan }
+  Book { ports: saved.ports, plan, closed: saved.closed }
 }
 
 pub fn create(folder: Path, book: Book) {
@@ -82,4 +83,21 @@ fn load(folder: Path) -> Book {
 pub fn read(folder: Path) -> Book {
   _lock = lock(folder, shared: true)
   load(folder)
+}
+
+// Lets `change` edit the book while other planners wait. If it fails, nothing is saved.
+pub fn update<R: Owned, E>(folder: Path, change: fn(edit Book) -> R fails E) -> R {
+  _lock = lock(folder, shared: false)
+  before = load(folder)
+  var book = copy before
+  result = change(edit book)
+  if book != before {
+    io.save(plan_file(folder), encode(book))
+  } else {
+    // The run that saved this plan may have been killed before its sync, and the answer rests on
+    // it.
+    io.sync(folder)
+  }
+
+  result
 }

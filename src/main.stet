@@ -2,30 +2,38 @@
 import cli
 import io
 import system
-import ./cargo { Container }
-import ./folder { Book, FolderError }
-import ./plan { Plan }
+import ./book { Book, CloseError }
+import ./cargo { Container, Name }
+import ./folder { FolderError }
+import ./plan { Answer, Outcome, Plan }
 import ./report
 import ./sheets { BadSheet }
 
 // Lets planners hold draft cargo changes that are safe whichever of them are kept.
 data Options {
   folder: cli.File,  // the voyage's folder
+  planner: Name?,    // who you are, if not $USER
   command: Command,
 }
 
 type Command =
-  // start a voyage, with any cargo that's already planned
-  | init(limits: cli.File, cargo: cli.File?)
-  | status  // show each leg's margins, and the open drafts
-  | cargo   // print the committed cargo as CSV
+  | init(limits: cli.File, cargo: cli.File?)  // start a voyage, with any cargo that it already has
+  | draft(change: cli.FileOrDash)             // ask for room for a change
+  | commit(number: Int)                       // make your draft part of the cargo
+  | drop(number: Int)                         // abandon your draft
+  | status                                    // show each leg's margins, and the open drafts
+  | cargo                                     // print the committed cargo as CSV
 
-Options is cli.Cli { folder as "FOLDER", command as "COMMAND" }
+Options is cli.Cli {
+  folder as "FOLDER", planner as "--as NAME", command as "COMMAND"
+}
 
 table Exit  | code: u8 {
   done      | 0
   failed    | 1
   bad_input | 2
+  refused   | 3
+  wait      | 4
 }
 
 data Stop { exit: Exit, message: Text }
@@ -61,12 +69,47 @@ fn init(place: Path, limits_file: cli.File, cargo_file: cli.File?) {
   )
 }
 
+fn planner_of(options: Options) -> Name {
+  if options.planner is some(name) { return name }
+  if Env.get("USER") is some(user) and Name.of(copy Str(user)) is some(name) { return name }
+  fail Stop { exit: :bad_input, message: "say who you are, with --as NAME" }
+}
+
+fn exit_for(answer: Answer) -> Exit {
+  match answer {
+    :granted(_) => :done
+    :refused(_) => :refused
+    :wait(_, _) => :wait
+  }
+}
+
+fn draft(place: Path, planner: Name, file: cli.FileOrDash) -> Exit {
+  // The input may be slow to come, so it's read before the folder is locked.
+  ports = folder.read(place).ports
+  change = read_sheet(file.text(), file.path(), text => sheets.read_change(text, ports))
+  answer = folder.update(place, (edit book) => {
+    if book.ports != ports { fail FolderError.replaced }
+    book.plan.propose(planner, change)
+  })
+
+  Console.print(report.answer_text(answer, ports))
+  exit_for(answer)
+}
+
+fn close(place: Path, planner: Name, number: Int, outcome: Outcome) {
+  folder.update(place, (edit book) => book.close(number, planner, outcome))
+  Console.print("Draft {number} is {outcome.name}.")
+}
+
 fn print(text: Str) { io.with_stdout(add => add(text)) }
 
 fn run(options: Options) -> Exit {
   place = options.folder.path()
   match options.command {
     :init(limits, cargo) => init(place, limits, cargo)
+    :draft(change) => return draft(place, planner_of(options), change)
+    :commit(number) => close(place, planner_of(options), number, :committed)
+    :drop(number) => close(place, planner_of(options), number, :dropped)
     :status => print(report.status(folder.read(place)))
     :cargo => {
       book = folder.read(place)
@@ -87,6 +130,7 @@ fn main() -> u8 {
     return match failure {
       Stop(stop) => complain(stop.exit, stop.message)
       FolderError(e) => complain(:failed, "{options.folder.text()}: {e.message()}")
+      CloseError(e) => complain(:failed, e.message())
       io.Error(e) => complain(:failed, e.unquoted())
     }
   }

@@ -24,11 +24,18 @@ fn with_sheets(scene: fn()) {
   })
 }
 
+fn write_change(name: Str, rows: Str) {
+  write_file(name, "action,container,from,to,weight,forward,starboard\n{rows}\n")
+}
+
 // The voyage is in the folder v, with room for 30 t on its first leg and 40 t on its second.
 fn with_voyage(scene: fn()) {
   with_sheets(() => {
     expect run_command("v init limits.csv cargo.csv")
       == said("Started a voyage of 2 legs, with 2 containers.")
+    write_change("add-c", "add,C,Oslo,Cadiz,20,0,0")
+    write_change("add-d", "add,D,Oslo,Brest,25,0,0")
+    write_change("remove-b", "remove,B,,,,,")
     scene()
   })
 }
@@ -91,4 +98,111 @@ test "of two voyages that start at once in a folder, one wins" with scenarios {
   with_sheets(() => check_concurrent("v init limits.csv cargo.csv", "v init limits.csv", reads: [
     "v cargo",
   ]))
+}
+
+test "a draft is granted, shown and committed" with scenarios {
+  with_voyage(() => {
+    write_change("swap", "remove,B,,,,,\nadd,C,Oslo,Brest,59.5,0,0")
+    expect run_command("USER=ann v draft swap") == said("Granted as draft 1.")
+    status = run_command("v status").stdout
+    expect status.lines()[1].words().list().join(" ")
+      == "Oslo to Brest weight (t) 70 70 to 99.5 0 to 100 -70 to +0.5"
+    expect status.ends_with(
+      "\nDraft 1 (ann)\n  remove B, 30 t, Oslo to Brest\n  add C, 59.5 t, Oslo to Brest\n"
+    )
+
+    expect run_command("v cargo").stdout == cargo_sheet
+    expect run_command("v commit 1 --as ann") == said("Draft 1 is committed.")
+    expect run_command("v cargo").stdout.lines()[1..]
+      == ["A,Oslo,Cadiz,40,2.5,0", "C,Oslo,Brest,59.5,0,0"]
+  })
+}
+
+test "a wait names the drafts that matter, and no others" with scenarios {
+  with_voyage(() => {
+    write_change("later-leg", "add,E,Brest,Cadiz,5,0,0")
+    for change in ["add-c", "later-leg", "remove-b"] {
+      expect run_command("v draft {change} --as ann").exit_code == 0
+    }
+
+    expect run_command("v draft add-d --as bob") == said(
+      """
+        Wait for drafts 1, 3.
+          the weight from Oslo to Brest would be 65 to 115 t, and has to be 0 to 100 t
+          draft 1 (ann) would change the weight from Oslo to Brest by +20 t
+          draft 3 (ann) would change the weight from Oslo to Brest by -30 t
+        """,
+      exit_code: 4,
+    )
+
+    expect run_command("v draft remove-b --as bob")
+      == said("Wait for draft 3.\n  draft 3 (ann) also has B", exit_code: 4)
+    expect run_command("v drop 1 --as ann") == said("Draft 1 is dropped.")
+    expect run_command("v draft add-d --as bob") == said("Granted as draft 4.")
+  })
+}
+
+test "a refusal gives every reason" with scenarios {
+  with_voyage(() => {
+    change = """
+      action,container,from,to,weight,forward,starboard
+      remove,Z,,,,,
+      add,A,Brest,Cadiz,10,0,-5.01
+      """
+
+    expect run_command("v draft - --as ann", input: change) == said(
+      """
+        Refused.
+          Z isn't aboard
+          A is already aboard
+          the list from Brest to Cadiz would be -50.1 t·m, and has to be -50 to 50 t·m
+        """,
+      exit_code: 3,
+    )
+  })
+}
+
+test "a draft is closed once, by its planner, who may safely ask again" with scenarios {
+  with_voyage(() => {
+    expect run_command("v draft add-c") == stopped(2, "say who you are, with --as NAME")
+    expect run_command("v draft add-c --as ann").exit_code == 0
+    expect run_command("v drop 1 --as bob") == stopped(1, "draft 1 belongs to ann")
+    expect run_command("v commit 2 --as ann") == stopped(1, "there's no draft 2")
+    for _ in 0..2 {
+      expect run_command("v commit 1 --as ann") == said("Draft 1 is committed.")
+    }
+
+    expect run_command("v commit 1 --as bob") == stopped(1, "draft 1 belongs to ann")
+    expect run_command("v drop 1 --as ann") == stopped(1, "draft 1 has already been committed")
+  })
+}
+
+// Each of these runs while ann's draft 1 would add C, which leaves 10 t on the first leg.
+table Move | arguments: Str {
+  commit   | "v commit 1 --as ann"
+  drop     | "v drop 1 --as ann"
+  add_d    | "v draft add-d --as bob"
+  add_e    | "v draft add-e --as cy"
+  add_f    | "v draft add-f --as di"
+  remove_b | "v draft remove-b --as ed"
+  status   | "v status"
+}
+
+fn with_open_draft(scene: fn()) {
+  with_voyage(() => {
+    write_change("add-e", "add,E,Oslo,Brest,6,0,0")
+    write_change("add-f", "add,F,Oslo,Brest,6,0,0")
+    expect run_command("v draft add-c --as ann").exit_code == 0
+    scene()
+  })
+}
+
+test "two planners at once act as if one went after the other" with scenarios {
+  (first, second) = (each(Move.all), each(Move.all))
+  with_open_draft(() => check_concurrent(first.arguments, second.arguments, reads: ["v status"]))
+}
+
+test "whatever fails, a grant, a commit or a drop is made whole or not at all" with scenarios {
+  move: Move = each(:commit, :drop, :add_e)
+  with_open_draft(() => check_all_or_nothing(move.arguments, reads: ["v status", "v cargo"]))
 }

@@ -1,29 +1,29 @@
 // The words and tables that planners see.
 import unicode
+import ./book { Book }
 import ./cargo { Container, Limit, Name, Total, total }
-import ./folder { Book }
-import ./plan { Range, Unsound }
+import ./plan { Answer, Blocker, Obstacle, Range, Unsound }
 
 // A Total may be too large for an Amount, so this places the decimal point itself.
-fn number(units: Total) -> Text {
+fn decimal(units: Total) -> Text {
   digits = "{if units < 0 { -units } else { units }}".pad_start(6, '0')
   point = digits.size - 5
   sign = if units < 0 { "-" } else { "" }
   "{sign}{digits[..point]}.{digits[point..]}".without_trailing_zeros()
 }
 
-expect [0, 1, -50_000, 12_345_000, 10_000_000].map(units => number(units))
+expect [0, 1, -50_000, 12_345_000, 10_000_000].map(units => decimal(units))
   == ["0", "0.00001", "-0.5", "123.45", "100"]
 
 fn signed(units: Total) -> Text {
-  if units > 0 { "+{number(units)}" } else { number(units) }
+  if units > 0 { "+{decimal(units)}" } else { decimal(units) }
 }
 
 fn span(range: Range) -> Text {
   if range.low == range.high {
-    number(range.low)
+    decimal(range.low)
   } else {
-    "{number(range.low)} to {number(range.high)}"
+    "{decimal(range.low)} to {decimal(range.high)}"
   }
 }
 
@@ -55,7 +55,7 @@ fn margins_table(book: Book) -> Text {
     rows.push([
       leg_name(limit, book.ports),
       "{limit.measure.name} ({limit.measure.unit})",
-      number(total(aboard, limit)),
+      decimal(total(aboard, limit)),
       span(range),
       allowed(limit),
       "{signed(limit.min.units - range.low)} to {signed(limit.max.units - range.high)}",
@@ -81,4 +81,40 @@ pub fn status(book: Book) -> Text {
   }
 
   text
+}
+
+fn obstacle_text(obstacle: Obstacle, ports: [Name]) -> Text {
+  match obstacle {
+    :not_aboard(id) => "{id} isn't aboard"
+    :already_aboard(id) => "{id} is already aboard"
+    :outside_limit(forecast) => misfit(forecast.limit, forecast.range, ports)
+  }
+}
+
+fn blocker_lines(blocker: Blocker, ports: [Name]) -> List<Text> {
+  draft = "draft {blocker.number} ({blocker.planner})"
+  blocker.holds.map(id => "{draft} also has {id}") + blocker.shifts.map(((limit, shift)) => {
+    "{draft} would change {total_name(limit, ports)} by {signed(shift)} {limit.measure.unit}"
+  })
+}
+
+fn with_reasons(verdict: Str, reasons: [Text]) -> Text {
+  verdict + reasons.map(reason => "\n  {reason}").join("")
+}
+
+pub fn answer_text(answer: Answer, ports: [Name]) -> Text {
+  match answer {
+    :granted(number) => "Granted as draft {number}."
+    :refused(obstacles) =>
+      with_reasons("Refused.", obstacles.map(obstacle => obstacle_text(obstacle, ports)))
+    :wait(doubts, blockers) => {
+      noun = if blockers.size == 1 { "draft" } else { "drafts" }
+      numbers = blockers.map(blocker => "{blocker.number}").join(", ")
+      with_reasons(
+        "Wait for {noun} {numbers}.",
+        doubts.map(doubt => misfit(doubt.limit, doubt.range, ports))
+          + blockers.flat_map(blocker => blocker_lines(blocker, ports)),
+      )
+    }
+  }
 }
