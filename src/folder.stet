@@ -1,7 +1,9 @@
 // A voyage's folder, which planners take turns at by locking it. Everything is in one file that's
 // replaced whole, so a crash leaves either the old plan or the new one.
+import file_watch
 import io
 import json { Json }
+import tasks
 import ./book { Book, Closed }
 import ./cargo { Container, Limit, Name }
 import ./plan { Draft, Plan }
@@ -100,4 +102,18 @@ pub fn update<R: Owned, E>(folder: Path, change: fn(edit Book) -> R fails E) -> 
   }
 
   result
+}
+
+// The kernel doesn't report a change that's made from another machine, so waiters also poll.
+const poll_interval = 2s
+
+pub type FolderWatch { changes: file_watch.TreeWatch }
+
+pub fn watch(folder: Path) -> FolderWatch {
+  FolderWatch { changes: file_watch.watch_tree(folder, exclude: []) }
+}
+
+// Returns when the plan may have changed, or the time is up.
+pub fn FolderWatch.wait_for_change(edit self, time_limit: Duration) {
+  _ = tasks.limit_waits(min(time_limit, poll_interval), () => @changes.next())
 }

@@ -18,11 +18,17 @@ data Options {
 
 type Command =
   | init(limits: cli.File, cargo: cli.File?)  // start a voyage, with any cargo that it already has
-  | draft(change: cli.FileOrDash)             // ask for room for a change
+  | draft(change: cli.FileOrDash, Patience)   // ask for room for a change
   | commit(number: Int)                       // make your draft part of the cargo
   | drop(number: Int)                         // abandon your draft
   | status                                    // show each leg's margins, and the open drafts
   | cargo                                     // print the committed cargo as CSV
+
+data Patience {
+  wait: Duration = 0s,  // how long to wait for other drafts, such as 10m
+}
+
+Patience is cli.Cli { wait as "--wait TIME" }
 
 Options is cli.Cli {
   folder as "FOLDER", planner as "--as NAME", command as "COMMAND"
@@ -83,14 +89,37 @@ fn exit_for(answer: Answer) -> Exit {
   }
 }
 
-fn draft(place: Path, planner: Name, file: cli.FileOrDash) -> Exit {
+// Asks again whenever the folder changes, until the answer is definite or the time is up.
+fn keep_asking<E>(
+  place: Path,
+  wait: Duration,
+  ports: [Name],
+  ask: fn() -> Answer fails E,
+) -> Answer {
+  if wait <= 0s { return ask() }
+  started = Clock.monotonic()
+  var watch = folder.watch(place)  // This comes first, so no change slips in after an answer.
+  var reported = ""
+  loop {
+    answer = ask()
+    left = wait - (Clock.monotonic() - started)
+    if answer is not :wait(_, _) or left <= 0s { return answer }
+
+    text = report.answer_text(answer, ports)
+    if text != reported { io.print_error(text) }
+    reported = text
+    watch.wait_for_change(left)
+  }
+}
+
+fn draft(place: Path, planner: Name, file: cli.FileOrDash, wait: Duration) -> Exit {
   // The input may be slow to come, so it's read before the folder is locked.
   ports = folder.read(place).ports
   change = read_sheet(file.text(), file.path(), text => sheets.read_change(text, ports))
-  answer = folder.update(place, (edit book) => {
+  answer = keep_asking(place, wait, ports, () => folder.update(place, (edit book) => {
     if book.ports != ports { fail FolderError.replaced }
     book.plan.propose(planner, change)
-  })
+  }))
 
   Console.print(report.answer_text(answer, ports))
   exit_for(answer)
@@ -107,7 +136,7 @@ fn run(options: Options) -> Exit {
   place = options.folder.path()
   match options.command {
     :init(limits, cargo) => init(place, limits, cargo)
-    :draft(change) => return draft(place, planner_of(options), change)
+    :draft(change, patience) => return draft(place, planner_of(options), change, patience.wait)
     :commit(number) => close(place, planner_of(options), number, :committed)
     :drop(number) => close(place, planner_of(options), number, :dropped)
     :status => print(report.status(folder.read(place)))

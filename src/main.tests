@@ -1,6 +1,7 @@
 // These tests run the real main on a simulated machine.
 import server/scenarios {
-  CommandResult, check_all_or_nothing, check_concurrent, read_file, run_command, write_file,
+  CommandResult, check_all_or_nothing, check_concurrent, read_file, run_command, start_command,
+  write_file,
 }
 
 const limits_sheet = """
@@ -205,4 +206,35 @@ test "two planners at once act as if one went after the other" with scenarios {
 test "whatever fails, a grant, a commit or a drop is made whole or not at all" with scenarios {
   move: Move = each(:commit, :drop, :add_e)
   with_open_draft(() => check_all_or_nothing(move.arguments, reads: ["v status", "v cargo"]))
+}
+
+const wait_for_ann = """
+  Wait for draft 1.
+    the weight from Oslo to Brest would be 95 to 115 t, and has to be 0 to 100 t
+    draft 1 (ann) would change the weight from Oslo to Brest by +20 t
+
+  """
+
+test "a waiting planner is answered as soon as the draft is closed" with scenarios {
+  (command, exit_code, verdict) =
+    each(("drop", 0, "Granted as draft 2."), ("commit", 3, "Refused."))
+  with_open_draft(() => {
+    bob = start_command("v draft add-d --as bob --wait 1h")
+    expect bob.wait_for_exit(5s) is none
+    expect run_command("v {command} 1 --as ann").exit_code == 0
+    expect bob.wait_for_exit(100ms) == exit_code
+    expect bob.stdout().lines()[0] == verdict
+    expect bob.stderr() == wait_for_ann
+  })
+}
+
+test "a wait that runs out changes nothing" with scenarios {
+  with_open_draft(() => {
+    before = run_command("v status")
+    bob = start_command("v draft add-d --as bob --wait 9s")
+    expect bob.wait_for_exit(8s) is none
+    expect bob.wait_for_exit(2s) == 4
+    expect bob.stdout() == wait_for_ann
+    expect run_command("v status") == before
+  })
 }
