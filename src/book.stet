@@ -1,12 +1,26 @@
 // All that's known about one voyage: its ports, its plan, and what became of its earlier drafts.
 import json { Json }
 import ./cargo { Name }
-import ./plan { Outcome, Plan }
+import ./plan { Answer, Change, Outcome, Plan }
+import ./sessions { SessionId }
 
 pub data Closed { number: Int, planner: Name, outcome: Outcome }
 pub Closed is Json
 
-pub data Book { ports: List<Name>, plan: Plan, closed: List<Closed> = [] }
+// An open draft that lasts only as long as a session.
+pub data Hold { number: Int, planner: Name, session: SessionId }
+pub Hold is Json
+
+pub data Book { ports: List<Name>, plan: Plan, holds: List<Hold> = [], closed: List<Closed> = [] }
+
+pub fn Book.propose(edit self, planner: Name, change: Change, session: SessionId?) -> Answer {
+  answer = @plan.propose(planner, change)
+  if answer is :granted(number) and session is some(id) {
+    @holds.push(Hold { number, planner, session: id })
+  }
+
+  answer
+}
 
 pub type CloseError = unknown(Int) | belongs_to(Int, Name) | already(Int, Outcome)
 
@@ -32,5 +46,6 @@ pub fn Book.close(edit self, number: Int, planner: Name, outcome: Outcome) {
     return
   }
 
+  @holds.retain(hold => hold.number != number)
   @closed.push(Closed { number, planner, outcome })
 }

@@ -4,9 +4,10 @@ import file_watch
 import io
 import json { Json }
 import tasks
-import ./book { Book, Closed }
+import ./book { Book, Closed, Hold }
 import ./cargo { Container, Limit, Name }
 import ./plan { Draft, Plan }
+import ./sessions
 
 data Saved {
   ports: List<Name>,
@@ -14,6 +15,7 @@ data Saved {
   settled: List<Container>,
   drafts: List<Draft>,
   granted: Size,
+  holds: List<Hold>,
   closed: List<Closed>,
 }
 
@@ -40,6 +42,7 @@ fn encode(book: Book) -> Text {
     settled: plan.settled,
     drafts: plan.drafts,
     granted: plan.granted,
+    holds: book.holds,
     closed: book.closed,
   })
 }
@@ -57,7 +60,7 @@ fn decode(contents: [u8]) -> Book {
     fail FolderError.damaged("it breaks a limit, or repeats a container or a draft")
   }
 
-  Book { ports: saved.ports, plan, closed: saved.closed }
+  Book { ports: saved.ports, plan, holds: saved.holds, closed: saved.closed }
 }
 
 pub fn create(folder: Path, book: Book) {
@@ -82,9 +85,21 @@ fn load(folder: Path) -> Book {
   decode(contents)
 }
 
+// The folder has to be locked, or a session could commit its draft and end after the book was read.
+fn drop_abandoned(folder: Path, edit book: Book) {
+  for hold in copy book.holds {
+    if sessions.is_running(folder, hold.session) { continue }
+    book.close(hold.number, hold.planner, :dropped) catch e {
+      fail FolderError.damaged(e.message())
+    }
+  }
+}
+
 pub fn read(folder: Path) -> Book {
   _lock = lock(folder, shared: true)
-  load(folder)
+  var book = load(folder)
+  drop_abandoned(folder, edit book)
+  book
 }
 
 // Lets `change` edit the book while other planners wait. If it fails, nothing is saved.
@@ -92,6 +107,7 @@ pub fn update<R: Owned, E>(folder: Path, change: fn(edit Book) -> R fails E) -> 
   _lock = lock(folder, shared: false)
   before = load(folder)
   var book = copy before
+  drop_abandoned(folder, edit book)
   result = change(edit book)
   if book != before {
     io.save(plan_file(folder), encode(book))
@@ -113,7 +129,7 @@ pub fn watch(folder: Path) -> FolderWatch {
   FolderWatch { changes: file_watch.watch_tree(folder, exclude: []) }
 }
 
-// Returns when the plan may have changed, or the time is up.
+// Returns when the plan may have changed, a session has closed its lock file, or the time is up.
 pub fn FolderWatch.wait_for_change(edit self, time_limit: Duration) {
   _ = tasks.limit_waits(min(time_limit, poll_interval), () => @changes.next())
 }

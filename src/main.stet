@@ -5,8 +5,9 @@ import system
 import ./book { Book, CloseError }
 import ./cargo { Container, Name }
 import ./folder { FolderError }
-import ./plan { Answer, Outcome, Plan }
+import ./plan { Answer, Change, Outcome, Plan }
 import ./report
+import ./sessions { SessionId }
 import ./sheets { BadSheet }
 
 // Lets planners hold draft cargo changes that are safe whichever of them are kept.
@@ -19,6 +20,7 @@ data Options {
 type Command =
   | init(limits: cli.File, cargo: cli.File?)  // start a voyage, with any cargo that it already has
   | draft(change: cli.FileOrDash, Patience)   // ask for room for a change
+  | hold(change: cli.File, Patience)          // the same, but drop the draft if this session ends
   | commit(number: Int)                       // make your draft part of the cargo
   | drop(number: Int)                         // abandon your draft
   | status                                    // show each leg's margins, and the open drafts
@@ -112,22 +114,60 @@ fn keep_asking<E>(
   }
 }
 
-fn draft(place: Path, planner: Name, file: cli.FileOrDash, wait: Duration) -> Exit {
-  // The input may be slow to come, so it's read before the folder is locked.
+// A change names its ports by position, so it's kept with the ports that it was read against.
+data Request { planner: Name, change: Change, ports: List<Name> }
+
+// The input may be slow to come, so it's read while the folder isn't locked.
+fn read_request(place: Path, planner: Name, name: Str, file: Path?) -> Request {
   ports = folder.read(place).ports
-  change = read_sheet(file.text(), file.path(), text => sheets.read_change(text, ports))
-  answer = keep_asking(place, wait, ports, () => folder.update(place, (edit book) => {
-    if book.ports != ports { fail FolderError.replaced }
-    book.plan.propose(planner, change)
+  change = read_sheet(name, file, text => sheets.read_change(text, ports))
+  Request { planner, change, ports }
+}
+
+fn propose(place: Path, request: Request, wait: Duration, session: SessionId?) -> Answer {
+  answer = keep_asking(place, wait, request.ports, () => folder.update(place, (edit book) => {
+    if book.ports != request.ports { fail FolderError.replaced }
+    book.propose(request.planner, request.change, session)
   }))
 
-  Console.print(report.answer_text(answer, ports))
-  exit_for(answer)
+  Console.print(report.answer_text(answer, request.ports))
+  answer
 }
 
 fn close(place: Path, planner: Name, number: Int, outcome: Outcome) {
   folder.update(place, (edit book) => book.close(number, planner, outcome))
   Console.print("Draft {number} is {outcome.name}.")
+}
+
+// Returns none if the input ends first.
+fn ask_outcome() -> Outcome? {
+  loop {
+    io.print_error("Type commit or drop.")
+    line = try io.read_stdin_line(system.no_limit)
+    match line.utf8_lossy().trim() {
+      "commit" => return :committed
+      "drop" => return :dropped
+      else => {}
+    }
+  }
+}
+
+fn hold(place: Path, request: Request, wait: Duration) -> Exit {
+  session = sessions.begin(place)
+  answer = propose(place, request, wait, session.id)
+  :granted(number) = answer else return exit_for(answer)
+  while ask_outcome() is some(outcome) {
+    close(place, request.planner, number, outcome) catch io.Error(e) {
+      // Exiting would drop the draft, so keep it while the planner sees to the disk.
+      _ = complain(:failed, e.unquoted())
+      continue
+    }
+
+    return :done
+  }
+
+  close(place, request.planner, number, :dropped)
+  fail Stop { exit: :failed, message: "the input ended without a decision" }
 }
 
 fn print(text: Str) { io.with_stdout(add => add(text)) }
@@ -136,7 +176,14 @@ fn run(options: Options) -> Exit {
   place = options.folder.path()
   match options.command {
     :init(limits, cargo) => init(place, limits, cargo)
-    :draft(change, patience) => return draft(place, planner_of(options), change, patience.wait)
+    :draft(file, patience) => {
+      request = read_request(place, planner_of(options), file.text(), file.path())
+      return exit_for(propose(place, request, patience.wait, session: none))
+    }
+    :hold(file, patience) => {
+      request = read_request(place, planner_of(options), file.text(), file.path())
+      return hold(place, request, patience.wait)
+    }
     :commit(number) => close(place, planner_of(options), number, :committed)
     :drop(number) => close(place, planner_of(options), number, :dropped)
     :status => print(report.status(folder.read(place)))

@@ -1,7 +1,7 @@
 // These tests run the real main on a simulated machine.
 import server/scenarios {
-  CommandResult, check_all_or_nothing, check_concurrent, read_file, run_command, start_command,
-  write_file,
+  CommandResult, HostProcess, becomes_true, main_host, check_all_or_nothing, check_concurrent,
+  read_file, run_command, start_command, write_file,
 }
 
 const limits_sheet = """
@@ -237,4 +237,86 @@ test "a wait that runs out changes nothing" with scenarios {
     expect bob.stdout() == wait_for_ann
     expect run_command("v status") == before
   })
+}
+
+// Starts a session in which ann holds the draft that would add C.
+fn start_holding() -> HostProcess {
+  ann = start_command("v hold add-c --as ann")
+  expect becomes_true(1s, () => ann.stdout() == "Granted as draft 1.\n")
+  ann
+}
+
+fn has_c() -> Bool { run_command("v cargo").stdout.contains("\nC,") }
+
+test "a session keeps its room until its planner decides" with scenarios {
+  (word, outcome) = each(("commit", "committed"), ("drop", "dropped"))
+  with_voyage(() => {
+    ann = start_holding()
+    ann.type_text("perhaps\n")
+    expect ann.wait_for_exit(1h) is none
+    expect run_command("v status").stdout.contains("Draft 1 (ann), held by a running session")
+    expect run_command("v draft add-d --as bob")
+      == CommandResult { exit_code: 4, stdout: wait_for_ann }
+
+    ann.type_text("{word}\n")
+    expect ann.wait_for_exit(1s) == 0
+    expect ann.stdout().ends_with("Draft 1 is {outcome}.\n")
+    expect has_c() == (word == "commit")
+  })
+}
+
+test "a session that's killed gives its room to a waiting planner" with scenarios {
+  with_voyage(() => {
+    ann = start_holding()
+    bob = start_command("v draft add-d --as bob --wait 1h")
+    expect bob.wait_for_exit(5s) is none
+    ann.signal(each(:kill, :int, :hup))
+    expect bob.wait_for_exit(3s) == 0
+    expect run_command("v commit 1 --as ann") == stopped(1, "draft 1 has already been dropped")
+  })
+}
+
+test "a session whose input ends drops its draft" with scenarios {
+  with_voyage(() => {
+    expect run_command("v hold add-c --as ann") == CommandResult {
+      exit_code: 1,
+      stdout: "Granted as draft 1.\nDraft 1 is dropped.\n",
+      stderr: "Type commit or drop.\nmargins: the input ended without a decision\n",
+    }
+  })
+}
+
+test "a power cut drops the drafts of sessions, and keeps the others" with scenarios {
+  with_voyage(() => {
+    _ = start_holding()
+    expect run_command("v draft remove-b --as bob").exit_code == 0
+    scenarios.power_loss()
+    status = run_command("v status").stdout
+    expect not status.contains("Draft 1") and status.contains("Draft 2 (bob)\n")
+  })
+}
+
+test "a session keeps its draft while the disk is too full to commit it" with scenarios {
+  with_voyage(() => {
+    ann = start_holding()
+    main_host().edit_disk(disk => disk.free_bytes = 0)
+    ann.type_text("commit\n")
+    expect ann.wait_for_exit(1s) is none
+    expect ann.stderr().contains("margins: v/plan.json: ") and not has_c()
+
+    main_host().edit_disk(disk => disk.free_bytes = 1 << 30)
+    ann.type_text("commit\n")
+    expect ann.wait_for_exit(1s) == 0 and has_c()
+  })
+}
+
+test "a session isn't taken for dead while it commits" with scenarios {
+  with_voyage(
+    () => check_concurrent(
+      "v draft add-d --as bob --wait 1h",
+      "v hold add-c --as ann --wait 1h",
+      reads: ["v status", "v cargo"],
+      second_input: "commit\n",
+    )
+  )
 }

@@ -75,7 +75,9 @@ pub fn status(book: Book) -> Text {
   var text = margins_table(book)
   if book.plan.drafts.is_empty() { text.add("\nNo drafts are open.\n") }
   for draft in book.plan.drafts {
-    text.add("\nDraft {draft.number} ({draft.planner})\n")
+    is_held = book.holds.any(hold => hold.number == draft.number)
+    note = if is_held { ", held by a running session" } else { "" }
+    text.add("\nDraft {draft.number} ({draft.planner}){note}\n")
     for container in draft.removes { text.add(container_line("remove", container, book.ports)) }
     for container in draft.adds { text.add(container_line("add", container, book.ports)) }
   }
