@@ -22,3 +22,54 @@ END
 expect 1 'no voyage here' status
 expect 0 'Started a voyage of 1 leg' init limits.csv
 expect 0 '0 to +100' status
+
+adding() { printf 'action,container,from,to,weight,forward,starboard\nadd,%s,Oslo,Brest,%s,0,0\n' "$1" "$2"; }
+
+# Waits up to 30 seconds for a file to have some text in it.
+await() {
+  for _ in $(seq 300); do
+    if grep -qF -- "$2" "$1"; then return; fi
+    sleep 0.1
+  done
+  echo "expected '$2' in $1, but got: $(cat "$1")"
+  exit 1
+}
+
+# Forty planners each ask for 7 t at once, and there's room for just fourteen.
+for n in $(seq 40); do
+  adding "C$n" 7 | "$PROGRAM" v draft - --as "p$n" > "answer.$n" &
+done
+wait
+[ "$(cat answer.* | grep -c '^Granted')" = 14 ]
+[ "$(cat answer.* | grep -c '^Wait')" = 26 ]
+
+# All fourteen then commit at once, and no commit is lost.
+for n in $(seq 40); do
+  number=$(sed -n 's/^Granted as draft \(.*\)\.$/\1/p' "answer.$n")
+  if [ -n "$number" ]; then "$PROGRAM" v commit "$number" --as "p$n" > /dev/null & fi
+done
+wait
+[ "$("$PROGRAM" v cargo | grep -c '^C')" = 14 ]
+adding X 2.001 > x.csv
+expect 3 'would be 100.001 t' draft x.csv --as ann
+
+# A session keeps the last 2 t, even while it's suspended, and loses them when it's killed.
+adding X 2 > x.csv
+adding Y 2 > y.csv
+mkfifo keyboard
+: > ann.out
+: > bob.out
+"$PROGRAM" v hold x.csv --as ann < keyboard > ann.out 2>&1 &
+ann=$!
+trap 'kill -KILL "$ann" 2> /dev/null || true' EXIT
+exec 3> keyboard
+await ann.out 'Granted as draft 15.'
+kill -STOP "$ann"
+"$PROGRAM" v draft y.csv --as bob --wait 60s > bob.out 2>&1 &
+bob=$!
+await bob.out 'Wait for draft 15.'
+kill -KILL "$ann"
+trap - EXIT
+wait "$bob"
+await bob.out 'Granted as draft 16.'
+expect 1 'already been dropped' commit 15 --as ann

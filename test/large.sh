@@ -1,0 +1,31 @@
+#!/bin/sh
+# Runs each command on a voyage of 30 legs with 100,000 containers, where half are in one draft.
+set -eu
+
+awk 'BEGIN {
+  print "from,to,min_weight,max_weight,min_trim,max_trim,min_list,max_list"
+  for (leg = 0; leg < 30; leg++)
+    print "P" leg ",P" leg + 1 ",0,2000000,-90000000,90000000,-9000000,9000000"
+}' > limits.csv
+
+# Prints a change that adds this many containers of 20 t, all of which are aboard on the 15th leg.
+adding() {
+  awk -v prefix="$1" -v count="$2" 'BEGIN {
+    print "action,container,from,to,weight,forward,starboard"
+    for (n = 0; n < count; n++)
+      print "add," prefix n ",P" n % 15 ",P" 15 + n % 16 ",20," n % 381 - 190 "," n % 59 - 29
+  }'
+}
+
+adding A 100000 > cargo.csv
+adding B 50000 > more.csv
+awk 'BEGIN { print "action,container"; for (n = 0; n < 50000; n++) print "remove,A" n }' > less.csv
+
+"$PROGRAM" v init limits.csv cargo.csv
+"$PROGRAM" v draft less.csv --as ann
+"$PROGRAM" v draft more.csv --as bob | grep -x 'Wait for draft 1.'
+[ "$("$PROGRAM" v status | grep -c '^  remove ')" = 50000 ]
+"$PROGRAM" v commit 1 --as ann
+echo commit | "$PROGRAM" v hold more.csv --as bob
+adding C 1 | "$PROGRAM" v draft - --as cy | grep -x 'Refused.'
+[ "$("$PROGRAM" v cargo | wc -l)" = 100001 ]
