@@ -1,0 +1,25 @@
+import ./cargo { Amount }
+import ./plan { Change }
+
+// A plan that couldn't be read back would keep its granted drafts from committing.
+test "a book reads back as it was saved" (
+  planner: Name,
+  containers: List<Container>,
+  session: sessions.SessionId,
+) {
+  widest = Limit {
+    leg: 0,
+    measure: :trim,
+    min: Amount.units(Int.min_value()),
+    max: Amount.units(Int.max_value()),
+  }
+
+  var book = Book { ports: ["Oslo", "Brest"], plan: Plan.new([widest], []) }
+  for at, container in containers {
+    change = Change { adds: [Container { ..container, load_port: 0, discharge_port: 1 }] }
+    answer = book.propose(planner, change, if at % 3 == 0 { session } else { none })
+    if at % 2 == 0 and answer is :granted(number) { book.close(number, planner, :committed) }
+  }
+
+  expect decode(encode(book).bytes) == book
+}
