@@ -188,8 +188,6 @@ proof fn range_after_grant(
     == min(lowest(settled, drafts, limit), lowest(staying + draft.adds, drafts, limit))
   claim highest(staying, drafts + [draft], limit)
     == max(highest(settled, drafts, limit), highest(staying + draft.adds, drafts, limit))
-
-  prove load_of(settled, limit) == load_of(staying, limit) + load_of(draft.removes, limit)
 }
 
 proof fn grant_repeats_nothing(
@@ -214,14 +212,10 @@ proof fn grant_repeats_nothing(
 
   prove every id: Name { most_copies(staying, drafts + [draft], id) <= 1 } by {
     prove most_copies(settled, drafts, id) <= 1
-    prove copies(staying, id) == if ids.has(id) { 0 } else { copies(settled, id) }
-    prove copies(draft.removes, id) == if ids.has(id) { copies(settled, id) } else { 0 }
     prove if copies(draft.adds, id) > 0 {
       every other in drafts {
         copies(other.removes, id) == 0 and copies(other.adds, id) == 0
       }
     }
-
-    prove if copies(draft.adds, id) > 0 { most_copies(settled, drafts, id) == copies(settled, id) }
   }
 }

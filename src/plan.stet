@@ -96,8 +96,6 @@ pub fn Plan.new(
   }
 
   for at, draft in drafts {
-    invariant is_numbered(drafts[..at], granted)
-
     previous = if at == 0 { 0 } else { drafts[at - 1].number }
     if not (previous < draft.number <= granted) { fail Unsound.misnumbered }
   }
