@@ -13,7 +13,9 @@ pub Draft is Json
 pub type Outcome = committed | dropped
 
 // Returns the containers that this draft leaves aboard.
-pub fn Draft.leaves(self, outcome: Outcome) -> [Container] {
+fn Draft.leaves(self, outcome: Outcome) -> [Container] {
+  claim result == if outcome is :committed { @adds } else { @removes }
+
   match outcome {
     :committed => @adds
     :dropped => @removes
