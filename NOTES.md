@@ -25,3 +25,26 @@
 5. No container is aboard twice, or is removed twice, or is in two open drafts.
 6. A grant or a commit that I was told of is never lost or half made, whatever other planners do at
    the same moment, and even if the program is killed or the power fails.
+
+## Other rules
+- A total that's exactly at its limit is within it. Nothing is rounded: a number with too many
+  places is an error.
+- A draft may use the room that it frees itself. Two drafts never share room, even if one planner
+  made both, and a draft can't be amended.
+- A container is in at most one open draft, so a second change that names it has to wait.
+- A wait names every draft that would move a total that's in doubt, however little. Closing only
+  some of them may be enough.
+- Waiting reserves nothing, and there's no queue, so a later change may get the room first.
+- `--wait` limits the wait for drafts. A command waits for its turn at the folder for as long as
+  that takes.
+- A `draft` that's killed, or whose disk fails, may have been granted without saying so. `status`
+  shows it.
+- A session whose input ends drops its draft, and exits with 1. One that can't save a commit or a
+  drop keeps its draft, and asks again.
+- The limits can't be changed once a voyage has started, and its first cargo has to be within them.
+- Names are compared exactly, including their case. A second call at a port, or a second journey by
+  one container, needs a name of its own.
+- A container weighs more than 0 and at most 1,000,000 t, and is at most 10,000 m from the reference
+  point each way.
+- In a CSV file, blank rows, unknown columns, spaces around a cell and the case of headings are
+  ignored.

@@ -1,0 +1,2 @@
+action,container
+remove,PAPER1
