@@ -1,7 +1,7 @@
 // These tests run the real main on a simulated machine.
 import server/scenarios {
   CommandResult, HostProcess, becomes_true, main_host, check_all_or_nothing, check_concurrent,
-  read_file, run_command, start_command, write_file,
+  read_file, remove_file, run_command, start_command, write_file,
 }
 
 const limits_sheet = """
@@ -262,6 +262,24 @@ test "a session keeps its room until its planner decides" with scenarios {
     expect ann.wait_for_exit(1s) == 0
     expect ann.stdout().ends_with("Draft 1 is {outcome}.\n")
     expect has_c() == (word == "commit")
+  })
+}
+
+test "a session keeps its room if its lock file is deleted or replaced" with scenarios {
+  with_voyage(() => {
+    ann = start_holding()
+    remove_file("v/sessions")
+    if each(false, true) { write_file("v/sessions", "") }
+    expect run_command("v draft add-d --as bob")
+      == CommandResult { exit_code: 4, stdout: wait_for_ann }
+
+    if each(false, true) {
+      ann.type_text("commit\n")
+      expect ann.wait_for_exit(1s) == 0 and has_c()
+    } else {
+      ann.signal(:kill)
+      expect run_command("v draft add-d --as bob") == said("Granted as draft 2.")
+    }
   })
 }
 

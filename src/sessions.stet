@@ -1,33 +1,47 @@
-// Tells which sessions are still running. Each one locks its own byte of an empty file, and the
-// kernel lets go of that when the process ends, however it ends. So there's no process id to go
-// stale, and nothing to clean up.
+// Tells which sessions are still running. Each one locks its own byte, and the kernel lets go of
+// that when the process ends, however it ends. So there's no process id to go stale, and nothing to
+// clean up.
+//
+// The byte is locked in two places, and either lock shows that the session is running:
+// - The folder itself, which can't be deleted while it has the plan.
+// - An empty file, which could be. But its closing wakes the planners who are waiting, and on a
+//   network file system only a file's lock is seen from other machines.
 import io
 import system
 
 pub type SessionId = Int where 0 <= it < 1 << 53
 
 // The session lasts until this is dropped.
-pub type Session { pub readonly id: SessionId, lock_file: io.File }
+pub type Session { pub readonly id: SessionId, folder: io.File, lock_file: io.File }
 
 fn lock_path(folder: Path) -> Path { "{folder}/sessions" }
 
+fn lock_byte(file: io.File, id: SessionId, mode: system.Lock) {
+  if Disk.lock(file.handle, id, 1, mode) is :failed(reason) { fail file.error(reason) }
+}
+
 pub fn begin(folder: Path) -> Session {
-  lock_file = io.open_to_write(lock_path(folder), durable: false)
-  id = Random.below(1 << 53)
-  if Disk.lock(lock_file.handle, id, 1, :exclusive) is :failed(reason) {
-    fail lock_file.error(reason)
+  session = Session {
+    id: Random.below(1 << 53),
+    folder: io.open(folder),
+    lock_file: io.open_to_write(lock_path(folder), durable: false),
   }
 
-  Session { id, lock_file }
+  // A folder can't be opened for writing, which an exclusive lock needs.
+  lock_byte(session.folder, session.id, :shared)
+  lock_byte(session.lock_file, session.id, :exclusive)
+  session
+}
+
+fn is_locked(path: Path, id: SessionId) -> Bool {
+  file = io.open(path) catch io.Error { reason: :missing, .. } { return false }
+  match Disk.is_locked(file.handle, id, 1) {
+    :unlocked => false
+    :locked => true
+    :failed(reason) => fail file.error(reason)
+  }
 }
 
 pub fn is_running(folder: Path, id: SessionId) -> Bool {
-  lock_file = io.open(lock_path(folder)) catch io.Error { reason: :missing, .. } { return false }
-
-  // A shared lock can't make another planner's test of the same byte look like a running session.
-  match Disk.lock(lock_file.handle, id, 1, :shared) {
-    :done => false
-    :failed(:busy) => true
-    :failed(reason) => fail lock_file.error(reason)
-  }
+  is_locked(folder, id) or is_locked(lock_path(folder), id)
 }

@@ -73,3 +73,16 @@ trap - EXIT
 wait "$bob"
 await bob.out 'Granted as draft 16.'
 expect 1 'already been dropped' commit 15 --as ann
+
+# A session keeps its room, and can commit, even if someone tidies away its lock file.
+expect 0 'Draft 16 is dropped.' drop 16 --as bob
+exec 3>&-
+"$PROGRAM" v hold x.csv --as ann < keyboard > ann.out 2>&1 &
+ann=$!
+exec 3> keyboard
+await ann.out 'Granted as draft 17.'
+rm v/sessions
+expect 4 'Wait for draft 17.' draft y.csv --as bob
+echo commit >&3
+wait "$ann"
+expect 0 'X,Oslo,Brest,2,0,0' cargo
