@@ -41,10 +41,34 @@ pub data Limit { leg: Size, measure: Measure, min: Amount, max: Amount }
 pub Container is Json
 pub Limit is Json
 
+// A container is carried between two ports if it's loaded by the first, and stays until the second.
+spec fn is_carried(container: Container, from: Int, to: Int) -> Bool {
+  container.load_port <= from and to <= container.discharge_port
+}
+
+// What each tonne of a container counts for.
+spec fn arm(container: Container, measure: Measure) -> Metres {
+  match measure {
+    :weight => 1
+    :trim => container.forward
+    :list => container.starboard
+  }
+}
+
+// Says that the Amount with these units is exactly weight times arm, whatever places each type has.
+spec fn is_product(units: Int, weight: Tonnes, arm: Metres) -> Bool {
+  units * Tonnes(1).units * Metres(1).units == weight.units * arm.units * Amount(1).units
+}
+
 // Returns what this container adds to the total that the limit is for, in an Amount's units.
 pub fn Container.load(self, limit: Limit) -> Int {
   claim never panics
   claim result.abs() <= 1_000_000_000_000_000
+  claim if is_carried(self, from: limit.leg, to: limit.leg + 1) {
+    is_product(result, @weight, arm(self, limit.measure))
+  } else {
+    result == 0
+  }
 
   if not (@load_port <= limit.leg < @discharge_port) { return 0 }
   match limit.measure {
@@ -62,4 +86,27 @@ pub fn total(containers: [Container], limit: Limit) -> Total {
   claim result == load_of(containers, limit)
 
   containers.sum(container => Total(container.load(limit)))
+}
+
+// No tonne goes missing or is counted twice when a container changes hands at a port on its way.
+pub proof fn a_journey_weighs_the_same_in_two_parts(whole: Container, port: Size, limit: Limit) {
+  require whole.load_port < port < whole.discharge_port
+
+  claim whole.load(limit)
+    == Container { ..whole, discharge_port: port }.load(limit)
+      + Container { ..whole, load_port: port }.load(limit)
+}
+
+// Adding a container never makes a leg lighter, or tips the vessel away from where it stands.
+pub proof fn a_container_weighs_down_its_own_side(container: Container, limit: Limit) {
+  require container.load_port <= limit.leg < container.discharge_port
+
+  claim if limit.measure is :weight { container.load(limit) > 0 }
+  claim if limit.measure is :trim {
+    container.load(limit).sign() == container.forward.units.sign()
+  }
+
+  claim if limit.measure is :list {
+    container.load(limit).sign() == container.starboard.units.sign()
+  }
 }
