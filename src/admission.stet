@@ -117,6 +117,12 @@ fn Plan.blockers(self, change: Change, doubts: [Forecast]) -> List<Blocker> {
 
 pub fn Plan.propose(edit self, planner: Name, change: Change) -> Answer {
   claim if result is not :granted(_) { self == old self }
+  claim if result is :granted(number) { number == @granted == old @granted + 1 }
+
+  // Asking for a change never changes the committed cargo.
+  claim every container: Container {
+    times_aboard(self, container) == times_aboard(old self, container)
+  }
 
   // A grant adds one draft, with the change that was asked for, and leaves the others alone.
   claim if result is :granted(number) {

@@ -9,6 +9,17 @@ spec fn cargo_of_mix(settled: [Container], drafts: [Draft], mix: [Outcome]) -> [
     + if outcome is :committed { draft.adds } else { draft.removes }
 }
 
+proof fn dropping_every_draft(settled: [Container], drafts: [Draft]) {
+  claim cargo_of_mix(settled, drafts, drafts.map(_ => Outcome.dropped))
+    == settled + drafts.flat_map(draft => draft.removes)
+  claim every container: Container {
+    drafts.flat_map(draft => draft.removes).count_of(container)
+      == drafts.sum(draft => draft.removes.count_of(container))
+  }
+
+  if drafts.size > 0 { dropping_every_draft(settled, drafts[..drafts.size - 1]) }
+}
+
 pub proof fn every_mix_is_within_every_limit(plan: Plan, mix: [Outcome], limit: Limit) {
   require mix.size == plan.drafts.size, plan.limits.has(limit)
 

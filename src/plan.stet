@@ -22,6 +22,10 @@ fn Draft.leaves(self, outcome: Outcome) -> [Container] {
   }
 }
 
+pub spec fn Draft.gain(self, container: Container) -> Int {
+  @adds.count_of(container) - @removes.count_of(container)
+}
+
 // The lowest and highest values that one total could have.
 pub data Range { low: Total, high: Total }
 
@@ -114,7 +118,18 @@ pub fn Plan.new(
 pub fn Plan.range(self, limit: Limit) -> Range { range_of(@settled, @drafts, limit) }
 
 // Returns the cargo that has been committed, which includes any that a draft would remove.
-pub fn Plan.aboard(self) -> List<Container> { @settled + @drafts.flat_map(draft => draft.removes) }
+pub fn Plan.aboard(self) -> List<Container> {
+  claim result == cargo_of_mix(@settled, @drafts, @drafts.map(_ => Outcome.dropped))
+  claim every container: Container { result.count_of(container) == times_aboard(self, container) }
+
+  proof dropping_every_draft(@settled, @drafts)
+  @settled + @drafts.flat_map(draft => draft.removes)
+}
+
+// How often this container, with just this journey, weight and place, is in the committed cargo.
+pub spec fn times_aboard(plan: Plan, container: Container) -> Int {
+  plan.settled.count_of(container) + plan.drafts.sum(draft => draft.removes.count_of(container))
+}
 
 pub type SettleError = not_open | belongs_to(Name)
 
@@ -122,10 +137,21 @@ pub fn Plan.settle(edit self, number: Int, planner: Str, outcome: Outcome) {
   // Its planner can always settle an open draft. No limit is looked at again.
   claim succeeds == (old @drafts).any(draft => draft.number == number and draft.planner == planner)
   claim if fails { self == old self }
-  claim @limits == old @limits
+  claim never panics
+  claim @limits == old @limits and @granted == old @granted
   claim if succeeds and (old @drafts).find_where(draft => draft.number == number) is some(found) {
     @drafts == (old @drafts).without(found)
       and @settled == old @settled + (old @drafts)[found].leaves(outcome)
+  }
+
+  // A commit changes the cargo by just its draft's lists, and a drop doesn't change it.
+  claim every draft in old @drafts {
+    if succeeds and draft.number == number {
+      every container: Container {
+        times_aboard(self, container) - times_aboard(old self, container)
+          == if outcome is :committed { draft.gain(container) } else { 0 }
+      }
+    }
   }
 
   at = @drafts.find_where(draft => draft.number == number) else fail SettleError.not_open
