@@ -25,10 +25,14 @@ pub type Answer =
   | wait(doubts: List<Forecast>, blockers: List<Blocker>)
 
 fn without_ids(containers: [Container], ids: Set<Name>) -> List<Container> {
+  claim result == others(containers, ids)
+
   containers.filter(container => not ids.has(container.id))
 }
 
 fn Draft.without_ids(self, ids: Set<Name>) -> Draft {
+  claim result == @rest(ids)
+
   Draft { ..self, removes: without_ids(@removes, ids), adds: without_ids(@adds, ids) }
 }
 
@@ -40,16 +44,13 @@ fn Range.misses(self, limit: Limit) -> Bool { @high < limit.min.units or @low > 
 
 // Finds the containers that no mix would let this change remove or add.
 fn Plan.container_obstacles(self, change: Change) -> List<Obstacle> {
-  claim if result.is_empty() {
-    every id: Name {
-      copies(change.adds, id) + (if change.removes.has(id) { 0 } else { copies(@settled, id) }) <= 1
-    }
-  }
+  claim result.is_empty() == every id: Name { not always_mishandles(self, change, id) }
 
   var always_aboard = ids_of(@settled), ever_aboard = ids_of(@settled)
-  for draft in @drafts {
+  for at, draft in @drafts {
     invariant every id: Name {
-      if copies(@settled, id) > 0 { always_aboard.has(id) }
+      always_aboard.has(id) == (fewest_copies(@settled, @drafts[..at], id) > 0)
+        and ever_aboard.has(id) == (most_copies(@settled, @drafts[..at], id) > 0)
     }
 
     (removed, added) = (ids_of(draft.removes), ids_of(draft.adds))
@@ -57,18 +58,26 @@ fn Plan.container_obstacles(self, change: Change) -> List<Obstacle> {
     ever_aboard.add_all(removed.union(added))
   }
 
+  prove every id: Name {
+    0 <= fewest_copies(@settled, @drafts, id) <= most_copies(@settled, @drafts, id) <= 1
+  }
+
   var obstacles = List<Obstacle>(), taken = always_aboard.difference(change.removes)
   for id in change.removes {
+    invariant obstacles.is_empty()
+      == every done in change.removes { _rest.has(done) or ever_aboard.has(done) }
+
     if not ever_aboard.has(id) { obstacles.push(:not_aboard(id)) }
   }
 
   for at, container in change.adds {
-    invariant if obstacles.is_empty() {
-      every id: Name {
-        copies(change.adds[..at], id)
-            + (if change.removes.has(id) { 0 } else { copies(@settled, id) })
-          <= if taken.has(id) { 1 } else { 0 }
-      }
+    invariant every id: Name {
+      taken.has(id) == (copies(change.adds[..at], id) + kept_copies(self, change, id) > 0)
+    }
+
+    invariant obstacles.is_empty() == every id: Name {
+      (not change.removes.has(id) or ever_aboard.has(id))
+        and copies(change.adds[..at], id) + kept_copies(self, change, id) <= 1
     }
 
     if taken.has(container.id) { obstacles.push(:already_aboard(container.id)) }
@@ -80,16 +89,20 @@ fn Plan.container_obstacles(self, change: Change) -> List<Obstacle> {
 
 // Returns a forecast for each limit that some mix would break.
 fn Plan.misfits(self, change: Change) -> List<Forecast> {
-  claim result.is_empty() == every limit in @limits {
-    is_within(
-      without_ids(@settled, change.removes) + change.adds,
-      @drafts.map(draft => draft.without_ids(change.removes)),
-      limit,
-    )
+  claim every forecast in result {
+    @limits.has(forecast.limit)
+      and not always_fits(self, change, forecast.limit)
+      and forecast.range.low == lowest_after(self, change, forecast.limit)
+      and forecast.range.high == highest_after(self, change, forecast.limit)
+  }
+
+  claim every limit in @limits {
+    always_fits(self, change, limit) or result.any(forecast => forecast.limit == limit)
   }
 
   settled = without_ids(@settled, change.removes) + change.adds
   drafts = @drafts.map(draft => draft.without_ids(change.removes))
+  prove drafts == rests(@drafts, change)
   @limits
     .map(limit => Forecast { limit, range: range_of(settled, drafts, limit) })
     .filter(forecast => not forecast.range.fits(forecast.limit))
@@ -115,7 +128,33 @@ fn Plan.blockers(self, change: Change, doubts: [Forecast]) -> List<Blocker> {
     .filter(blocker => not (blocker.holds.is_empty() and blocker.shifts.is_empty()))
 }
 
+pub fn Plan.answer_to(self, change: Change) -> Answer {
+  claim (result is :refused(_)) == is_hopeless(self, change)
+  claim (result is :granted(_)) == (not is_hopeless(self, change) and is_certain(self, change))
+  claim if result is :granted(number) { number == @granted + 1 }
+
+  misfits = @misfits(change)
+  obstacles = @container_obstacles(change)
+    + misfits
+      .filter(forecast => forecast.range.misses(forecast.limit))
+      .map(forecast => Obstacle.outside_limit(forecast))
+  prove every limit in @limits {
+    lowest_after(self, change, limit) <= highest_after(self, change, limit)
+  }
+
+  if not obstacles.is_empty() { return :refused(obstacles) }
+
+  named = change.removes.union(ids_of(change.adds))
+  prove every draft in @drafts { draft.holds_any(named) == shares_container(draft, change) }
+  if not misfits.is_empty() or @drafts.any(draft => draft.holds_any(named)) {
+    return :wait(misfits, @blockers(change, misfits))
+  }
+
+  :granted(@granted + 1)
+}
+
 pub fn Plan.propose(edit self, planner: Name, change: Change) -> Answer {
+  claim result == (old self).answer_to(change)
   claim if result is not :granted(_) { self == old self }
   claim if result is :granted(number) { number == @granted == old @granted + 1 }
 
@@ -145,24 +184,14 @@ pub fn Plan.propose(edit self, planner: Name, change: Change) -> Answer {
       and highest(@settled, @drafts, limit) >= highest(old @settled, old @drafts, limit)
   }
 
-  misfits = @misfits(change)
-  obstacles = @container_obstacles(change)
-    + misfits
-      .filter(forecast => forecast.range.misses(forecast.limit))
-      .map(forecast => Obstacle.outside_limit(forecast))
-  if not obstacles.is_empty() { return :refused(obstacles) }
-
-  named = change.removes.union(ids_of(change.adds))
-  if not misfits.is_empty() or @drafts.any(draft => draft.holds_any(named)) {
-    return :wait(misfits, @blockers(change, misfits))
-  }
-
+  answer = @answer_to(change)
+  :granted(number) = answer else return answer
   removes = @settled.filter(container => change.removes.has(container.id))
-  draft = Draft { number: @granted + 1, planner, removes, adds: change.adds }
+  draft = Draft { number, planner, removes, adds: change.adds }
   staying = without_ids(@settled, change.removes)
 
   // No draft has a container that's being removed, so the forecasts were of these same drafts.
-  prove @drafts.map(other => other.without_ids(change.removes)) == @drafts
+  prove rests(@drafts, change) == @drafts
   prove every limit in @limits { is_within(staying + change.adds, @drafts, limit) }
   prove every limit in @limits {
     lowest(staying, @drafts + [draft], limit)
@@ -174,8 +203,8 @@ pub fn Plan.propose(edit self, planner: Name, change: Change) -> Answer {
   }
 
   proof grant_repeats_nothing(@settled, staying, @drafts, draft, change.removes)
-  self = Plan { ..self, settled: staying, drafts: @drafts + [draft], granted: draft.number }
-  :granted(@granted)
+  self = Plan { ..self, settled: staying, drafts: @drafts + [draft], granted: number }
+  answer
 }
 
 // Once a draft is open, each range covers both the old range and the draft's forecast.

@@ -10,6 +10,10 @@ spec fn most_copies(settled: [Container], drafts: [Draft], id: Name) -> Int {
   copies(settled, id) + drafts.sum(draft => max(copies(draft.removes, id), copies(draft.adds, id)))
 }
 
+spec fn fewest_copies(settled: [Container], drafts: [Draft], id: Name) -> Int {
+  copies(settled, id) + drafts.sum(draft => min(copies(draft.removes, id), copies(draft.adds, id)))
+}
+
 spec fn has_no_repeats(settled: [Container], drafts: [Draft]) -> Bool {
   every id: Name { most_copies(settled, drafts, id) <= 1 }
 }
