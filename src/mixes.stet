@@ -72,15 +72,17 @@ pub proof fn no_mix_has_a_container_twice(plan: Plan, mix: [Outcome], id: Name) 
 
   claim copies(cargo_of_mix(plan.settled, plan.drafts, mix), id) <= 1
 
-  mix_has_few_copies(plan.settled, plan.drafts, mix, id)
+  copies_are_in_range(plan.settled, plan.drafts, mix, id)
 }
 
-proof fn mix_has_few_copies(settled: [Container], drafts: [Draft], mix: [Outcome], id: Name) {
+proof fn copies_are_in_range(settled: [Container], drafts: [Draft], mix: [Outcome], id: Name) {
   require mix.size == drafts.size
 
-  claim copies(cargo_of_mix(settled, drafts, mix), id) <= most_copies(settled, drafts, id)
+  claim fewest_copies(settled, drafts, id)
+    <= copies(cargo_of_mix(settled, drafts, mix), id)
+    <= most_copies(settled, drafts, id)
 
   if drafts.size > 0 {
-    mix_has_few_copies(settled, drafts[..drafts.size - 1], mix[..mix.size - 1], id)
+    copies_are_in_range(settled, drafts[..drafts.size - 1], mix[..mix.size - 1], id)
   }
 }
