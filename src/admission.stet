@@ -40,6 +40,15 @@ fn Draft.holds_any(self, ids: Set<Name>) -> Bool {
   @removes.any(container => ids.has(container.id)) or @adds.any(container => ids.has(container.id))
 }
 
+fn Draft.held_among(self, ids: Set<Name>) -> List<Name> {
+  claim result.is_empty() == not @holds_any(ids)
+
+  held = ids_of(@removes + @adds)
+  prove every container in @removes + @adds { held.has(container.id) }
+  prove every container in @removes + @adds { held.keys().has(container.id) }
+  held.keys().filter(id => ids.has(id))
+}
+
 fn Range.misses(self, limit: Limit) -> Bool { @high < limit.min.units or @low > limit.max.units }
 
 // Finds the containers that no mix would let this change remove or add.
@@ -110,28 +119,43 @@ fn Plan.misfits(self, change: Change) -> List<Forecast> {
 
 // Returns the drafts that have one of the change's containers, or move a total that's in doubt.
 fn Plan.blockers(self, change: Change, doubts: [Forecast]) -> List<Blocker> {
+  claim result.map(blocker => blocker.number)
+    == @drafts.filter(draft => blocks(draft, change, doubts)).map(draft => draft.number)
+
   named = change.removes.union(ids_of(change.adds))
-  @drafts
-    .map(draft => {
-      rest = draft.without_ids(change.removes)
-      Blocker {
-        number: draft.number,
-        planner: draft.planner,
-        holds: ids_of(draft.removes + draft.adds).keys().filter(id => named.has(id)),
-        shifts: doubts
-          .map(
-            doubt => (doubt.limit, total(rest.adds, doubt.limit) - total(rest.removes, doubt.limit))
-          )
-          .filter(((_, shift)) => shift != 0),
-      }
-    })
-    .filter(blocker => not (blocker.holds.is_empty() and blocker.shifts.is_empty()))
+  var blockers = List<Blocker>()
+  for at, draft in @drafts {
+    invariant blockers.map(blocker => blocker.number)
+      == @drafts[..at].filter(done => blocks(done, change, doubts)).map(done => done.number)
+
+    rest = draft.without_ids(change.removes)
+    holds = draft.held_among(named)
+    shifts = doubts
+      .map(doubt => (doubt.limit, total(rest.adds, doubt.limit) - total(rest.removes, doubt.limit)))
+      .filter(((_, shift)) => shift != 0)
+    prove draft.holds_any(named) == shares_container(draft, change)
+    prove holds.is_empty() == not shares_container(draft, change)
+    prove shifts.is_empty() == every doubt in doubts { not moves(draft, change, doubt.limit) }
+    if holds.is_empty() and shifts.is_empty() { continue }
+    blockers.push(Blocker { number: draft.number, planner: draft.planner, holds, shifts })
+  }
+
+  blockers
+}
+
+spec fn blocks(draft: Draft, change: Change, doubts: [Forecast]) -> Bool {
+  shares_container(draft, change) or any doubt in doubts { moves(draft, change, doubt.limit) }
 }
 
 pub fn Plan.answer_to(self, change: Change) -> Answer {
   claim (result is :refused(_)) == is_hopeless(self, change)
   claim (result is :granted(_)) == (not is_hopeless(self, change) and is_certain(self, change))
   claim if result is :granted(number) { number == @granted + 1 }
+  claim if result is :wait(_, blockers) {
+    not blockers.is_empty()
+      and blockers.map(blocker => blocker.number)
+        == @drafts.filter(draft => is_awaited(self, draft, change)).map(draft => draft.number)
+  }
 
   misfits = @misfits(change)
   obstacles = @container_obstacles(change)
@@ -147,6 +171,11 @@ pub fn Plan.answer_to(self, change: Change) -> Answer {
   named = change.removes.union(ids_of(change.adds))
   prove every draft in @drafts { draft.holds_any(named) == shares_container(draft, change) }
   if not misfits.is_empty() or @drafts.any(draft => draft.holds_any(named)) {
+    prove every draft in @drafts {
+      blocks(draft, change, misfits) == is_awaited(self, draft, change)
+    }
+
+    proof an_uncertain_change_awaits_a_draft(self, change)
     return :wait(misfits, @blockers(change, misfits))
   }
 

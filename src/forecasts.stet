@@ -62,3 +62,15 @@ spec fn is_certain(plan: Plan, change: Change) -> Bool {
   (every limit in plan.limits { always_fits(plan, change, limit) })
     and every draft in plan.drafts { not shares_container(draft, change) }
 }
+
+// Says whether this total, once the change is made, depends on what becomes of the draft.
+spec fn moves(draft: Draft, change: Change, limit: Limit) -> Bool {
+  load_of(others(draft.adds, change.removes), limit)
+    != load_of(others(draft.removes, change.removes), limit)
+}
+
+spec fn is_awaited(plan: Plan, draft: Draft, change: Change) -> Bool {
+  shares_container(draft, change) or any limit in plan.limits {
+    not always_fits(plan, change, limit) and moves(draft, change, limit)
+  }
+}
