@@ -11,7 +11,102 @@ pub Closed is Json
 pub data Hold { number: Int, planner: Name, session: SessionId }
 pub Hold is Json
 
-pub data Book { ports: List<Name>, plan: Plan, holds: List<Hold> = [], closed: List<Closed> = [] }
+pub type Book {
+  pub readonly ports: List<Name>,
+  pub readonly plan: Plan,
+  pub readonly holds: List<Hold>,
+  pub readonly closed: List<Closed>,
+}
+  claim holds_are_open(@holds, @plan.drafts)
+  claim is_each_open_or_closed(@plan, @closed)
+
+// Each hold is of an open draft of the same planner, and no draft has two.
+spec fn holds_are_open(holds: [Hold], drafts: [Draft]) -> Bool {
+  every hold in holds {
+    is_open(drafts, hold.number, hold.planner)
+      and holds.count(other => other.number == hold.number) == 1
+  }
+}
+
+spec fn is_open(drafts: [Draft], number: Int, planner: Name) -> Bool {
+  any draft in drafts { draft.number == number and draft.planner == planner }
+}
+
+// Each draft that was ever granted is open or has one outcome, and never both.
+spec fn is_each_open_or_closed(plan: Plan, closed: [Closed]) -> Bool {
+  every number: Int {
+    closed.count(past => past.number == number)
+      == if 1 <= number <= plan.granted and not plan.drafts.any(draft => draft.number == number) {
+        1
+      } else {
+        0
+      }
+  }
+}
+
+pub table Flaw | message: Str {
+  stray_hold   | "a session's draft isn't open, or is held twice"
+  miscounted   | "a draft is neither open nor closed, or is both, or has two outcomes"
+}
+
+// Builds a book from parts that came from outside, and fails unless they keep its rules.
+pub fn Book.new(
+  take ports: List<Name>,
+  take plan: Plan,
+  take holds: List<Hold> = [],
+  take closed: List<Closed> = [],
+) -> Book {
+  claim succeeds == (holds_are_open(holds, plan.drafts) and is_each_open_or_closed(plan, closed))
+  claim if succeeds {
+    result.ports == ports
+      and result.plan == plan
+      and result.holds == holds
+      and result.closed == closed
+  }
+
+  for hold in holds {
+    if not plan.drafts.any(draft => draft.number == hold.number and draft.planner == hold.planner)
+        or holds.count(other => other.number == hold.number) > 1 {
+      fail Flaw.stray_hold
+    }
+  }
+
+  check_closed(plan, closed)
+  Book { ports, plan, holds, closed }
+}
+
+fn check_closed(plan: Plan, closed: [Closed]) {
+  claim succeeds == is_each_open_or_closed(plan, closed)
+
+  open = Set.of(plan.drafts.map(draft => draft.number))
+  prove every number: Int {
+    open.has(number) == plan.drafts.any(draft => draft.number == number)
+  }
+
+  var seen = Set<Int>()
+  for at, past in closed {
+    invariant every number: Int {
+      closed[..at].count(other => other.number == number) == if seen.has(number) { 1 } else { 0 }
+    }
+
+    invariant every number in seen { 1 <= number <= plan.granted and not open.has(number) }
+
+    prove closed.count(other => other.number == past.number)
+      > if seen.has(past.number) { 1 } else { 0 }
+    if not (1 <= past.number <= plan.granted) or open.has(past.number) or seen.has(past.number) {
+      fail Flaw.miscounted
+    }
+
+    seen.add(past.number)
+  }
+
+  for number in 1..=plan.granted {
+    if not open.has(number) and not seen.has(number) {
+      prove closed.count(other => other.number == number) == 0
+      fail Flaw.miscounted
+    }
+  }
+}
 
 pub fn Book.propose(edit self, planner: Name, change: Change, session: SessionId?) -> Answer {
   claim result == (old @plan).answer_to(change)
@@ -58,10 +153,6 @@ pub fn CloseError.message(self) -> Text {
   }
 }
 
-spec fn is_open(drafts: [Draft], number: Int, planner: Name) -> Bool {
-  any draft in drafts { draft.number == number and draft.planner == planner }
-}
-
 // Asking again for the same outcome succeeds, so a planner who missed the answer can just retry.
 pub fn Book.close(edit self, number: Int, planner: Name, outcome: Outcome) {
   claim never panics
@@ -71,7 +162,7 @@ pub fn Book.close(edit self, number: Int, planner: Name, outcome: Outcome) {
       and @holds == (old @holds).filter(hold => hold.number != number)
       and @closed == old @closed + [Closed { number, planner, outcome }]
   } else {
-    self == old self
+    self == old self and succeeds == @closed.has(Closed { number, planner, outcome })
   }
 
   claim @ports == old @ports and @plan.limits == old @plan.limits
@@ -84,6 +175,11 @@ pub fn Book.close(edit self, number: Int, planner: Name, outcome: Outcome) {
           == if outcome is :committed { draft.gain(container) } else { 0 }
       }
     }
+  }
+
+  prove @closed.count(past => past.number == number) <= 1
+  prove if @plan.drafts.any(draft => draft.number == number) {
+    @closed.count(past => past.number == number) == 0
   }
 
   @plan.settle(number, planner, outcome) catch e {

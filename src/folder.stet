@@ -60,7 +60,9 @@ fn decode(contents: [u8]) -> Book {
     fail FolderError.damaged("it breaks a limit, or repeats a container or a draft")
   }
 
-  Book { ports: saved.ports, plan, holds: saved.holds, closed: saved.closed }
+  Book.new(saved.ports, plan, saved.holds, saved.closed) catch flaw {
+    fail FolderError.damaged(flaw.message)
+  }
 }
 
 pub fn create(folder: Path, book: Book) {
@@ -89,9 +91,7 @@ fn load(folder: Path) -> Book {
 fn drop_abandoned(folder: Path, edit book: Book) {
   for hold in copy book.holds {
     if sessions.is_running(folder, hold.session) { continue }
-    book.close(hold.number, hold.planner, :dropped) catch e {
-      fail FolderError.damaged(e.message())
-    }
+    book.close(hold.number, hold.planner, :dropped) catch _ { panic("a hold's draft is open") }
   }
 }
 

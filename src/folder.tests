@@ -14,7 +14,7 @@ test "a book reads back as it was saved" (
     max: Amount.units(Int.max_value()),
   }
 
-  var book = Book { ports: ["Oslo", "Brest"], plan: Plan.new([widest], []) }
+  var book = Book.new(["Oslo", "Brest"], Plan.new([widest], []))
   for at, container in containers {
     change = Change { adds: [Container { ..container, load_port: 0, discharge_port: 1 }] }
     answer = book.propose(planner, change, if at % 3 == 0 { session } else { none })

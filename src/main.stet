@@ -70,7 +70,8 @@ fn init(place: Path, limits_file: cli.File, cargo_file: cli.File?) {
     fail Stop { exit: :bad_input, message: report.unsound_start(reason, voyage.ports) }
   }
 
-  folder.create(place, Book { ports: voyage.ports, plan })
+  book = Book.new(voyage.ports, plan) catch _ { panic("a new voyage has no drafts") }
+  folder.create(place, book)
   legs = (voyage.ports.size - 1).with_noun("leg", "legs")
   Console.print(
     "Started a voyage of {legs}, with {containers.size.with_noun("container", "containers")}."

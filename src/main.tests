@@ -283,6 +283,25 @@ test "a session keeps its room if its lock file is deleted or replaced" with sce
   })
 }
 
+test "a plan is damaged if its holds and outcomes don't match its drafts" with scenarios {
+  with_voyage(() => {
+    _ = start_holding()
+    expect run_command("v draft remove-b --as bob").exit_code == 0
+    expect run_command("v drop 2 --as bob").exit_code == 0
+    saved = read_file("v/plan.json") else panic("init saves the plan")
+    (good, bad, flaw) = each(
+      (`"holds":[{"number":1`, `"holds":[{"number":2`, book.Flaw.stray_hold),
+      (`"ann","session"`, `"bob","session"`, book.Flaw.stray_hold),
+      (`"holds":[`, `"holds":[{"number":1,"planner":"ann","session":7},`, book.Flaw.stray_hold),
+      (`"closed":[{"number":2`, `"closed":[{"number":1`, book.Flaw.miscounted),
+      (`"granted":2`, `"granted":3`, book.Flaw.miscounted),
+    )
+
+    write_file("v/plan.json", saved.replace(good, bad))
+    expect run_command("v status") == stopped(1, "v: plan.json is damaged: {flaw.message}")
+  })
+}
+
 test "a session that's killed gives its room to a waiting planner" with scenarios {
   with_voyage(() => {
     ann = start_holding()
