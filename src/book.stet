@@ -17,8 +17,21 @@ pub type Book {
   pub readonly holds: List<Hold>,
   pub readonly closed: List<Closed>,
 }
+  claim names_every_port(@ports, @plan)
   claim holds_are_open(@holds, @plan.drafts)
   claim is_each_open_or_closed(@plan, @closed)
+
+fn are_on_route(containers: [Container], ports: [Name]) -> Bool {
+  containers.all(container => container.discharge_port < ports.size)
+}
+
+fn names_every_port(ports: [Name], plan: Plan) -> Bool {
+  plan.limits.all(limit => limit.leg + 1 < ports.size)
+    and are_on_route(plan.settled, ports)
+    and plan.drafts.all(
+      draft => are_on_route(draft.removes, ports) and are_on_route(draft.adds, ports)
+    )
+}
 
 // Each hold is of an open draft of the same planner, and no draft has two.
 spec fn holds_are_open(holds: [Hold], drafts: [Draft]) -> Bool {
@@ -45,6 +58,7 @@ spec fn is_each_open_or_closed(plan: Plan, closed: [Closed]) -> Bool {
 }
 
 pub table Flaw | message: Str {
+  missing_port | "a port is missing"
   stray_hold   | "a session's draft isn't open, or is held twice"
   miscounted   | "a draft is neither open nor closed, or is both, or has two outcomes"
 }
@@ -56,7 +70,10 @@ pub fn Book.new(
   take holds: List<Hold> = [],
   take closed: List<Closed> = [],
 ) -> Book {
-  claim succeeds == (holds_are_open(holds, plan.drafts) and is_each_open_or_closed(plan, closed))
+  claim succeeds
+    == (names_every_port(ports, plan)
+      and holds_are_open(holds, plan.drafts)
+      and is_each_open_or_closed(plan, closed))
   claim if succeeds {
     result.ports == ports
       and result.plan == plan
@@ -64,6 +81,7 @@ pub fn Book.new(
       and result.closed == closed
   }
 
+  if not names_every_port(ports, plan) { fail Flaw.missing_port }
   for hold in holds {
     if not plan.drafts.any(draft => draft.number == hold.number and draft.planner == hold.planner)
         or holds.count(other => other.number == hold.number) > 1 {
@@ -109,6 +127,8 @@ fn check_closed(plan: Plan, closed: [Closed]) {
 }
 
 pub fn Book.propose(edit self, planner: Name, change: Change, session: SessionId?) -> Answer {
+  require are_on_route(change.adds, @ports)
+
   claim result == (old @plan).answer_to(change)
   claim if result is not :granted(_) { self == old self }
   claim @ports == old @ports and @plan.limits == old @plan.limits and @closed == old @closed

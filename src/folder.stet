@@ -47,15 +47,8 @@ fn encode(book: Book) -> Text {
   })
 }
 
-fn Saved.names_every_port(self) -> Bool {
-  containers = @settled + @drafts.flat_map(draft => draft.removes + draft.adds)
-  @limits.all(limit => limit.leg + 1 < @ports.size)
-    and containers.all(container => container.discharge_port < @ports.size)
-}
-
 fn decode(contents: [u8]) -> Book {
   saved = json.decode_saved<Saved>(contents) catch e { fail FolderError.damaged("{e}") }
-  if not saved.names_every_port() { fail FolderError.damaged("a port is missing") }
   plan = Plan.new(saved.limits, saved.settled, saved.drafts, saved.granted) catch _ {
     fail FolderError.damaged("it breaks a limit, or repeats a container or a draft")
   }
@@ -64,6 +57,9 @@ fn decode(contents: [u8]) -> Book {
     fail FolderError.damaged(flaw.message)
   }
 }
+
+// A book that couldn't be read back would keep its granted drafts from committing.
+pub proof fn every_book_reads_back(book: Book) { claim decode(encode(book).bytes) == book }
 
 pub fn create(folder: Path, book: Book) {
   io.make_folders(folder)

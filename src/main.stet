@@ -70,7 +70,10 @@ fn init(place: Path, limits_file: cli.File, cargo_file: cli.File?) {
     fail Stop { exit: :bad_input, message: report.unsound_start(reason, voyage.ports) }
   }
 
-  book = Book.new(voyage.ports, plan) catch _ { panic("a new voyage has no drafts") }
+  book = Book.new(voyage.ports, plan) catch _ {
+    panic("a new voyage has no drafts, and its sheets name only its ports")
+  }
+
   folder.create(place, book)
   legs = (voyage.ports.size - 1).with_noun("leg", "legs")
   Console.print(
@@ -128,6 +131,8 @@ fn read_request(place: Path, planner: Name, name: Str, file: Path?) -> Request {
 fn propose(place: Path, request: Request, wait: Duration, session: SessionId?) -> Answer {
   answer = keep_asking(place, wait, request.ports, () => folder.update(place, (edit book) => {
     if book.ports != request.ports { fail FolderError.replaced }
+
+    // allow(slow-guard): one pass over the change is little beside saving the plan.
     book.propose(request.planner, request.change, session)
   }))
 
