@@ -6,7 +6,7 @@ import json { Json }
 import tasks
 import ./book { Book, Closed, Hold }
 import ./cargo { Container, Limit, Name }
-import ./plan { Draft, Plan }
+import ./plan { Draft, Plan, times_aboard }
 import ./sessions
 
 data Saved {
@@ -85,6 +85,19 @@ fn load(folder: Path) -> Book {
 
 // The folder has to be locked, or a session could commit its draft and end after the book was read.
 fn drop_abandoned(folder: Path, edit book: Book) {
+  claim every container: Container {
+    times_aboard(book.plan, container) == times_aboard(old book.plan, container)
+  }
+
+  // A draft is dropped only if it has a session, and that was found to have ended.
+  claim every draft in old book.plan.drafts {
+    book.plan.drafts.has(draft) or any hold in old book.holds {
+      hold.number == draft.number and any sessions.is_running(_, id) returned is_running {
+        id == hold.session and not is_running
+      }
+    }
+  }
+
   for hold in copy book.holds {
     if sessions.is_running(folder, hold.session) { continue }
     book.close(hold.number, hold.planner, :dropped) catch _ { panic("a hold's draft is open") }
@@ -100,6 +113,13 @@ pub fn read(folder: Path) -> Book {
 
 // Lets `change` edit the book while other planners wait. If it fails, nothing is saved.
 pub fn update<R: Owned, E>(folder: Path, change: fn(edit Book) -> R fails E) -> R {
+  claim before load(_) { last io.lock(_, _, shared) returned _ and not shared } except [change]
+
+  // Nothing is returned that a power cut could take back.
+  claim if succeeds { io.save returned _ or io.sync returned _ }
+  claim before io.save(_, _, durable) { durable } except [change]
+  claim if succeeds { io.save never failed } except [change]
+
   _lock = lock(folder, shared: false)
   before = load(folder)
   var book = copy before

@@ -2,13 +2,16 @@
 import cli
 import io
 import system
-import ./book { Book, CloseError }
+import ./book { Book, CloseError, Closed }
 import ./cargo { Container, Name }
 import ./folder { FolderError }
 import ./plan { Answer, Change, Outcome, Plan }
 import ./report
 import ./sessions { SessionId }
 import ./sheets { BadSheet }
+
+// Nothing writes to the folder without taking its turn, except to make the sessions' empty file.
+claim never uses files except [files.read, io.lock, folder.create, folder.update, sessions.begin]
 
 // Lets planners hold draft cargo changes that are safe whichever of them are kept.
 data Options {
@@ -129,6 +132,8 @@ fn read_request(place: Path, planner: Name, name: Str, file: Path?) -> Request {
 }
 
 fn propose(place: Path, request: Request, wait: Duration, session: SessionId?) -> Answer {
+  claim before Console.print(_) { last folder.update returned _ }
+
   answer = keep_asking(place, wait, request.ports, () => folder.update(place, (edit book) => {
     if book.ports != request.ports { fail FolderError.replaced }
 
@@ -141,7 +146,14 @@ fn propose(place: Path, request: Request, wait: Duration, session: SessionId?) -
 }
 
 fn close(place: Path, planner: Name, number: Int, outcome: Outcome) {
-  folder.update(place, (edit book) => book.close(number, planner, outcome))
+  claim before Console.print(_) { folder.update returned _ }
+
+  folder.update(place, (edit book) => {
+    claim if succeeds { book.closed.has(Closed { number, planner, outcome }) }
+
+    book.close(number, planner, outcome)
+  })
+
   Console.print("Draft {number} is {outcome.name}.")
 }
 
