@@ -163,6 +163,12 @@ pub fn Book.propose(edit self, planner: Name, change: Change, session: SessionId
   answer
 }
 
+// Says whether there's an open draft with this number that isn't this session's.
+pub fn Book.is_foreign(self, number: Int, session: SessionId) -> Bool {
+  @plan.drafts.any(draft => draft.number == number)
+    and not @holds.any(hold => hold.number == number and hold.session == session)
+}
+
 pub type CloseError = unknown(Int) | belongs_to(Int, Name) | already(Int, Outcome)
 
 pub fn CloseError.message(self) -> Text {

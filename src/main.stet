@@ -145,12 +145,14 @@ fn propose(place: Path, request: Request, wait: Duration, session: SessionId?) -
   answer
 }
 
-fn close(place: Path, planner: Name, number: Int, outcome: Outcome) {
+fn close(place: Path, planner: Name, number: Int, outcome: Outcome, session: SessionId? = none) {
   claim before Console.print(_) { folder.update returned _ }
 
   folder.update(place, (edit book) => {
     claim if succeeds { book.closed.has(Closed { number, planner, outcome }) }
 
+    // A voyage that's started again in the same folder numbers its drafts from 1 again.
+    if session is some(id) and book.is_foreign(number, id) { fail FolderError.replaced }
     book.close(number, planner, outcome)
   })
 
@@ -175,7 +177,7 @@ fn hold(place: Path, request: Request, wait: Duration) -> Exit {
   answer = propose(place, request, wait, session.id)
   :granted(number) = answer else return exit_for(answer)
   while ask_outcome() is some(outcome) {
-    close(place, request.planner, number, outcome) catch io.Error(e) {
+    close(place, request.planner, number, outcome, session.id) catch io.Error(e) {
       // Exiting would drop the draft, so keep it while the planner sees to the disk.
       _ = complain(:failed, e.unquoted())
       continue
@@ -184,7 +186,7 @@ fn hold(place: Path, request: Request, wait: Duration) -> Exit {
     return :done
   }
 
-  close(place, request.planner, number, :dropped)
+  close(place, request.planner, number, :dropped, session.id)
   fail Stop { exit: :failed, message: "the input ended without a decision" }
 }
 

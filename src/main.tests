@@ -302,6 +302,32 @@ test "a plan is damaged if its holds and outcomes don't match its drafts" with s
   })
 }
 
+test "a session doesn't close the draft that has its number in a new voyage" with scenarios {
+  with_voyage(() => {
+    ann = start_holding()
+    remove_file("v/plan.json")
+    expect run_command("v init limits.csv cargo.csv").exit_code == 0
+    expect run_command("v draft remove-b --as ann") == said("Granted as draft 1.")
+    before = run_command("v status")
+
+    ann.type_text(each("commit\n", "drop\n", ""))
+    ann.close_input()
+    expect ann.wait_for_exit(1s) == 1
+    expect ann.stderr().ends_with("margins: v: the voyage was replaced while this command ran\n")
+    expect run_command("v status") == before
+  })
+}
+
+test "a session learns that its planner closed its draft from elsewhere" with scenarios {
+  with_voyage(() => {
+    ann = start_holding()
+    expect run_command("v commit 1 --as ann") == said("Draft 1 is committed.")
+    (word, exit_code) = each(("commit", 0), ("drop", 1))
+    ann.type_text("{word}\n")
+    expect ann.wait_for_exit(1s) == exit_code and has_c()
+  })
+}
+
 test "a session that's killed gives its room to a waiting planner" with scenarios {
   with_voyage(() => {
     ann = start_holding()
