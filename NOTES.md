@@ -41,6 +41,10 @@
   shows it.
 - A session whose input ends drops its draft, and exits with 1. One that can't save a commit or a
   drop keeps its draft, and asks again.
+- A session whose locks can't be tested, such as when the file `sessions` can't be read, counts as
+  running. Its draft keeps its room until it's dropped by its number.
+- If the voyage is started again while a session runs, the session fails when it's told to commit or
+  drop, and leaves the new voyage's drafts alone.
 - The limits can't be changed once a voyage has started, and its first cargo has to be within them.
 - Names are compared exactly, including their case. A second call at a port, or a second journey by
   one container, needs a name of its own.

@@ -328,6 +328,18 @@ test "a session learns that its planner closed its draft from elsewhere" with sc
   })
 }
 
+test "a session that can't be checked keeps its room, and holds up nobody's commit" with scenarios {
+  with_voyage(() => {
+    ann = start_holding()
+    expect run_command("v draft remove-b --as bob") == said("Granted as draft 2.")
+    ann.signal(:kill)
+    main_host().edit_disk(disk => disk.denied = ["v/sessions"])
+    expect run_command("v commit 2 --as bob") == said("Draft 2 is committed.")
+    expect run_command("v status").stdout.contains("Draft 1 (ann), held by a running session")
+    expect run_command("v drop 1 --as ann") == said("Draft 1 is dropped.")
+  })
+}
+
 test "a session that's killed gives its room to a waiting planner" with scenarios {
   with_voyage(() => {
     ann = start_holding()

@@ -33,15 +33,13 @@ pub fn begin(folder: Path) -> Session {
   session
 }
 
-fn is_locked(path: Path, id: SessionId) -> Bool {
-  file = io.open(path) catch io.Error { reason: :missing, .. } { return false }
-  match Disk.is_locked(file.handle, id, 1) {
-    :unlocked => false
-    :locked => true
-    :failed(reason) => fail file.error(reason)
-  }
+fn is_unlocked(path: Path, id: SessionId) -> Bool {
+  file = io.open(path) catch e { return e.reason is :missing }
+  Disk.is_locked(file.handle, id, 1) is :unlocked
 }
 
+// A session whose locks can't be tested counts as running. Dropping its draft could lend out room
+// that's in use, and failing would keep everyone else's drafts from committing.
 pub fn is_running(folder: Path, id: SessionId) -> Bool {
-  is_locked(folder, id) or is_locked(lock_path(folder), id)
+  not (is_unlocked(folder, id) and is_unlocked(lock_path(folder), id))
 }
