@@ -395,3 +395,131 @@ test "a session isn't taken for dead while it commits" with scenarios {
     )
   )
 }
+
+test "a waiting change isn't put to a new voyage that has other ports" with scenarios {
+  with_open_draft(() => {
+    write_file("other.csv", limits_sheet.replace("Oslo", "Bergen"))
+    expect run_command("w init other.csv").exit_code == 0
+    bob = start_command("v draft add-d --as bob --wait 1h")
+    expect bob.wait_for_exit(5s) is none
+    write_file("v/plan.json", read_file("w/plan.json") else panic("init saves the plan"))
+    expect bob.wait_for_exit(5s) == 1
+    expect bob.stderr().ends_with("margins: v: the voyage was replaced while this command ran\n")
+    expect run_command("v status") == run_command("w status")
+  })
+}
+
+// These all travel on the first leg, which takes 100 t. At the start, none is aboard.
+table Crate | tonnes: Int {
+  coal      | 60
+  fish      | 40
+  salt      | 30
+  wool      | 11
+}
+
+type Step =
+  | ask(Crate, is_removal: Bool, in_session: Bool)
+  | decide(which: u8, Outcome)
+  | kill_session(which: u8)
+  | delete_lock_file
+  | cut_power
+
+type Steps = List<Step> where it.size <= 16
+
+data OpenDraft { number: Int, crate: Crate, is_removal: Bool, session: HostProcess? }
+
+// What the planners have been told so far.
+data Told { aboard: List<Crate> = [], open: List<OpenDraft> = [], granted: Int = 0 }
+
+fn after(aboard: [Crate], crate: Crate, is_removal: Bool) -> List<Crate> {
+  Crate.all.filter(other => if other == crate { not is_removal } else { aboard.has(other) })
+}
+
+fn Told.exit_code_for(self, crate: Crate, is_removal: Bool) -> Int {
+  var mixes: List<List<Crate>> = [@aboard]
+  for draft in @open {
+    mixes = mixes + mixes.map(aboard => after(aboard, draft.crate, draft.is_removal))
+  }
+
+  admitting = mixes.count(aboard => {
+    aboard.has(crate) == is_removal and after(aboard, crate, is_removal).sum(it => it.tonnes) <= 100
+  })
+
+  if admitting == mixes.size { 0 } else if admitting == 0 { 3 } else { 4 }
+}
+
+fn Told.ask(edit self, crate: Crate, is_removal: Bool, in_session: Bool) {
+  row = if is_removal {
+    "remove,{crate.name},,,,,"
+  } else {
+    "add,{crate.name},Oslo,Brest,{crate.tonnes},0,0"
+  }
+
+  write_change("change", row)
+  planner = start_command("v {if in_session { "hold" } else { "draft" }} change --as ann")
+  exit_code = @exit_code_for(crate, is_removal)
+  is_held = in_session and exit_code == 0
+  expect planner.wait_for_exit(1s) == if is_held { none } else { exit_code }
+  if exit_code != 0 { return }
+
+  @granted += 1
+  expect planner.stdout() == "Granted as draft {@granted}.\n"
+  session: HostProcess? = if is_held { planner } else { none }
+  @open.push(OpenDraft { number: @granted, crate, is_removal, session })
+}
+
+fn Told.decide(edit self, at: Int, outcome: Outcome) {
+  draft = @open.remove(at)
+  word = if outcome is :committed { "commit" } else { "drop" }
+  planner = draft.session else start_command("v {word} {draft.number} --as ann")
+  if draft.session is some(session) { session.type_text("{word}\n") }
+  expect planner.wait_for_exit(1s) == 0
+  expect planner.stdout().ends_with("Draft {draft.number} is {outcome.name}.\n")
+  if outcome is :committed { @aboard = after(@aboard, draft.crate, draft.is_removal) }
+}
+
+fn Told.follow(edit self, step: Step) {
+  match step {
+    :ask(crate, is_removal, in_session) => @ask(crate, is_removal, in_session)
+    :decide(which, outcome) => if not @open.is_empty() { @decide(Int(which) % @open.size, outcome) }
+    :kill_session(which) => {
+      held = @open.filter(draft => draft.session is not none)
+      if held.is_empty() { return }
+      draft = held[Int(which) % held.size]
+      if draft.session is some(session) { session.signal(:kill) }
+      @open.retain(other => other.number != draft.number)
+    }
+    :delete_lock_file => if read_file("v/sessions") is not none { remove_file("v/sessions") }
+    :cut_power => {
+      scenarios.power_loss()
+      @open.retain(draft => draft.session is none)
+    }
+  }
+}
+
+test "whatever happens, the folder has just what the planners were told" (steps: Steps)
+    with scenarios {
+  with_sheets(() => {
+    expect run_command("v init limits.csv").exit_code == 0
+    var told = Told {}
+
+    // Few random steps would get as far as a removal or a session, so each run starts near both.
+    opening: List<Step> = [
+      :ask(:fish, false, false),
+      :decide(0, :committed),
+      :ask(:salt, false, true),
+    ]
+    for step in opening + steps {
+      told.follow(step)
+      expect run_command("v cargo").stdout.lines()[1..].map(line => copy line)
+        == told.aboard.map(crate => "{crate.name},Oslo,Brest,{crate.tonnes},0,0")
+
+      status = run_command("v status").stdout
+      expect status.lines().filter(line => line.starts_with("Draft ")).map(line => copy line)
+        == told.open.map(draft => {
+          note = if draft.session is none { "" } else { ", held by a running session" }
+          "Draft {draft.number} (ann){note}"
+        })
+    }
+  })
+}
