@@ -2,7 +2,7 @@
 // It makes every mix of the open drafts, and weighs what's then aboard.
 import random
 import ./cargo { Amount, Container, Limit, Measure, Metres, Name, Tonnes }
-import ./plan { Change, Outcome, Plan }
+import ./plan { Change, Forecast, Obstacle, Outcome, Plan, Range }
 
 const ids: List<Name> = ["A", "B", "C", "D", "E", "F", "G", "H", "I", "J"]
 const legs = 2
@@ -127,6 +127,31 @@ fn random_outcome(edit rng: random.Rng) -> Outcome {
   if rng.below(3) == 0 { :dropped } else { :committed }
 }
 
+// Returns the lowest and highest total after the change, for each gauge that some mix would break.
+fn Model.misfits(self, change: Change) -> List<Forecast> {
+  results = @mixes().map(aboard => changed(aboard, change))
+  @gauges.filter(gauge => results.any(aboard => not allows(gauge, aboard))).map(gauge => {
+    totals = results.map(aboard => weigh(aboard, gauge) * 100_000).sorted()
+    Forecast {
+      limit: limit_of(gauge),
+      range: Range { low: totals[0], high: totals[totals.size - 1] },
+    }
+  })
+}
+
+fn Model.always_meets(self, change: Change, obstacle: Obstacle) -> Bool {
+  match obstacle {
+    :not_aboard(id) => change.removes.has(id) and not @mixes().any(aboard => has_id(aboard, id))
+    :already_aboard(id) =>
+      @mixes().all(aboard => changed(aboard, change).count(it => it.id == id) > 1)
+    :outside_limit(forecast) => {
+      Forecast { limit, range } = forecast
+      @misfits(change).has(forecast)
+        and (range.low > limit.max.units or range.high < limit.min.units)
+    }
+  }
+}
+
 fn check_proposal(edit plan: Plan, edit model: Model, edit rng: random.Rng) {
   change = random_change(edit rng)
   mixes = model.mixes()
@@ -136,11 +161,14 @@ fn check_proposal(edit plan: Plan, edit model: Model, edit rng: random.Rng) {
       expect model.awaited(change).is_empty()
       model.open.push(Open { number, change })
     }
-    :refused(_) => {
+    :refused(obstacles) => {
+      expect not obstacles.is_empty()
+      expect obstacles.all(obstacle => model.always_meets(change, obstacle))
       expect not mixes.any(aboard => model.accepts(aboard, change))
       expect model.is_hopeless(change)
     }
-    :wait(_, blockers) => {
+    :wait(doubts, blockers) => {
+      expect doubts == model.misfits(change)
       expect not model.is_hopeless(change)
       expect not blockers.is_empty()
       expect blockers.map(blocker => blocker.number) == model.awaited(change)
