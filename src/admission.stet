@@ -162,14 +162,10 @@ pub fn Plan.answer_to(self, change: Change) -> Answer {
     + misfits
       .filter(forecast => forecast.range.misses(forecast.limit))
       .map(forecast => Obstacle.outside_limit(forecast))
-  prove every limit in @limits {
-    lowest_after(self, change, limit) <= highest_after(self, change, limit)
-  }
 
   if not obstacles.is_empty() { return :refused(obstacles) }
 
   named = change.removes.union(ids_of(change.adds))
-  prove every draft in @drafts { draft.holds_any(named) == shares_container(draft, change) }
   if not misfits.is_empty() or @drafts.any(draft => draft.holds_any(named)) {
     prove every draft in @drafts {
       blocks(draft, change, misfits) == is_awaited(self, draft, change)

@@ -43,7 +43,6 @@ pub proof fn a_change_that_every_mix_admits_is_granted(plan: Plan, change: Chang
 
   prove not is_hopeless(plan, change) by {
     spec mix = plan.drafts.map(_ => Outcome.dropped)
-    prove mix_admits(plan, mix, change)
     if is_hopeless(plan, change) { hopeless_in_every_mix(plan, change, mix) }
   }
 
@@ -52,8 +51,6 @@ pub proof fn a_change_that_every_mix_admits_is_granted(plan: Plan, change: Chang
     spec drafts = rests(plan.drafts, change)
     spec low = extreme_mix(drafts, limit, false)
     spec high = extreme_mix(drafts, limit, true)
-    prove mix_admits(plan, low, change)
-    prove mix_admits(plan, high, change)
     extremes_are_reached(settled, drafts, limit, false)
     extremes_are_reached(settled, drafts, limit, true)
     change_commutes_with_mix(plan.settled, plan.drafts, low, change, limit)
@@ -91,9 +88,6 @@ proof fn certain_in_every_mix(plan: Plan, change: Change, mix: [Outcome]) {
       and if change.removes.has(id) { copies(aboard, id) > 0 }
   } by {
     copies_are_in_range(plan.settled, plan.drafts, mix, id)
-    copies_after(aboard, change, id)
-    prove not always_mishandles(plan, change, id)
-    prove most_copies(plan.settled, plan.drafts, id) <= 1
     if change.removes.has(id) or copies(change.adds, id) > 0 {
       prove every draft in plan.drafts {
         copies(draft.removes, id) == 0 and copies(draft.adds, id) == 0

@@ -119,10 +119,7 @@ fn check_closed(plan: Plan, closed: [Closed]) {
   }
 
   for number in 1..=plan.granted {
-    if not open.has(number) and not seen.has(number) {
-      prove closed.count(other => other.number == number) == 0
-      fail Flaw.miscounted
-    }
+    if not open.has(number) and not seen.has(number) { fail Flaw.miscounted }
   }
 }
 
