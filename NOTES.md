@@ -9,6 +9,9 @@
   and worst values, as the spec describes. So a change that needs a draft to commit for one limit,
   and to be dropped for another, is told to wait, and is refused once that draft is settled. Finding
   every such case early would mean trying every mix of the drafts.
+- **May later drafts prolong a wait?** The spec has no queue, so a draft that's granted while I wait
+  can make my change uncertain again. Rule 4 is read as being about the drafts that were open when I
+  was told to wait. A promise beyond that would mean holding up changes that are safe.
 - **Who may settle a draft?** Only the planner who made it. A planner's name is taken on trust, so
   it prevents slips, and a colleague can use it to drop a forgotten draft. The folder's permissions
   decide who gets in.

@@ -75,25 +75,55 @@ They're CSV, and [example/](example) has one of each.
 
 ## What's proved
 
-These hold for every plan that the program works on, including one read back from the folder:
+These hold for every plan that the program works on, including one read back from the folder. A
+*mix* is one way for the open drafts to end, with each of them committed or dropped.
 
-- For any mix of committed and dropped drafts, the cargo is within every limit, and has no container
-  twice. Some mix reaches each lowest and highest total, so no room is kept for nothing.
-- Granting a draft never makes room for another, whatever it would remove. It leaves the other
-  drafts alone, and a refusal or a wait doesn't change the plan.
-- The plan never turns down a planner's commit or drop of their own open draft. A commit puts aboard
-  just the containers that the draft adds, and takes off just those that it removes.
+- **Limits.** For any mix, the cargo is within every limit, and has no container twice. Some mix
+  reaches each lowest and highest total, so no room is kept for nothing.
+- **Loads.** A container counts on just the legs between its two ports. There it adds exactly its
+  weight, its weight times `forward` and its weight times `starboard`, with nothing rounded.
+- **Grants.** Granting a draft never makes room for another, whatever it would remove. It adds just
+  the draft that was asked for, under a new number, and leaves the other drafts and the committed
+  cargo alone. A refusal or a wait changes nothing.
+- **Answers.** A change is granted if every mix would let it through and no open draft has one of
+  its containers, and only then. It's refused only if no mix would let it through.
+- **Waits.** A wait names at least one draft, and just those that have one of the change's
+  containers or move a total that's in doubt. Once they're closed, either way and in any order, the
+  change is granted or refused, provided that no new draft has been granted meanwhile.
+- **Commits.** The plan never turns down a planner's commit or drop of their own open draft. A
+  commit puts aboard just the containers that the draft adds, and takes off just those that it
+  removes. A drop leaves the cargo alone, and neither touches another draft. The list that `cargo`
+  prints from is what would be aboard if every open draft were dropped.
+- **Records.** Every draft is either open or has one recorded outcome. Repeating that outcome
+  succeeds and changes nothing, and asking for the other one fails. A session is only ever tied to
+  an open draft. When ended sessions are cleared away, no other draft goes, and the cargo stays as
+  it is.
+- **Saving.** The text that's saved reads back as the same voyage. A command that may change the
+  plan takes the folder's exclusive lock before it reads the plan to change it. Its answer is
+  printed only after a durable save or a sync has succeeded.
+
+The proofs are about calls that finish. Closing a draft in memory is also proved never to crash, but
+nothing is proved about running out of memory or time. They stop at the calls to the operating
+system.
 
 ## What's only tested
 
-- **Which answer a change gets.** The answer and the drafts that it names are compared with a model
-  that tries every mix. That covers granting whatever is safe and shares no container with an open
-  draft, refusing only what no mix allows, and answering once the named drafts are closed.
-- **The figures that the proofs start from:** reading the CSV files, and working out what one
-  container adds to a leg's weight, trim and list. So is all that's printed.
-- **The folder.** Saving, locking, sessions and waiting run on a simulated machine with races, kills,
-  power cuts and a failing disk, and for real with 40 planners at once. A voyage of 30 legs and
-  100,000 containers took under a second for each command. Separate accounts and network file
-  systems haven't been tried.
+- **Input and output.** That's reading the CSV files and the command line, passing what was read to
+  the proved code, and all that's printed, including exit codes. The reasons for a refusal and the
+  totals that are in doubt are compared with a model that tries every mix.
+- **The folder.** That covers holding the lock until the save is done, saving whatever has changed,
+  telling whether a session is running, and waking a planner who waits. These run on a simulated
+  machine with races, kills, power cuts, a failing disk and a deleted lock file, where generated
+  runs of commands are compared with what the planners were told. They also run for real, with 40
+  planners at once.
+- **Size.** A voyage of 30 legs and 100,000 containers took under a second for each command.
 
-A saved plan is checked against its limits each time that it's read, and a damaged one is reported.
+Separate accounts and network file systems haven't been tried.
+
+## What's checked as it runs
+
+- A saved plan is checked against its limits, its ports and its record of drafts each time that it's
+  read, and a damaged one is reported. That check is proved to pass just the plans that keep those
+  rules, so it can't notice an edit that keeps them.
+- A change is checked against the voyage's ports before it's judged, and a session checks that an
+  open draft is still its own before it closes it.
