@@ -98,9 +98,9 @@ These hold for every plan that the program works on, including one read back fro
   succeeds and changes nothing, and asking for the other one fails. A session is only ever tied to
   an open draft. When ended sessions are cleared away, no other draft goes, and the cargo stays as
   it is.
-- **Saving.** The text that's saved reads back as the same voyage. A command that may change the
-  plan takes the folder's exclusive lock before it reads the plan to change it. Its answer is
-  printed only after a durable save or a sync has succeeded.
+- **Saving.** The text that's saved reads back as the same voyage. `draft`, `hold`, `commit` and
+  `drop` take the folder's exclusive lock before they read the plan to change it. They report a
+  grant, a commit or a drop only after a durable save or a sync has succeeded.
 
 The proofs are about calls that finish. Closing a draft in memory is also proved never to crash, but
 nothing is proved about running out of memory or time. They stop at the calls to the operating
@@ -111,11 +111,11 @@ system.
 - **Input and output.** That's reading the CSV files and the command line, passing what was read to
   the proved code, and all that's printed, including exit codes. The reasons for a refusal and the
   totals that are in doubt are compared with a model that tries every mix.
-- **The folder.** That covers holding the lock until the save is done, saving whatever has changed,
-  telling whether a session is running, and waking a planner who waits. These run on a simulated
-  machine with races, kills, power cuts, a failing disk and a deleted lock file, where generated
-  runs of commands are compared with what the planners were told. They also run for real, with 40
-  planners at once.
+- **The folder.** That covers `init`, holding the lock until the save is done, saving whatever has
+  changed, telling whether a session is running, and waking a planner who waits. These run on a
+  simulated machine with races, kills, power cuts, a failing disk and a deleted lock file, where
+  generated runs of commands are compared with what the planners were told. The built program is
+  also run with 40 planners at once, a killed session and a deleted lock file.
 - **Size.** A voyage of 30 legs and 100,000 containers took under a second for each command.
 
 Separate accounts and network file systems haven't been tried.
