@@ -318,6 +318,20 @@ test "a session doesn't close the draft that has its number in a new voyage" wit
   })
 }
 
+test "a session doesn't take a new voyage's commit for its own" with scenarios {
+  with_voyage(() => {
+    ann = start_holding()
+    remove_file("v/plan.json")
+    expect run_command("v init limits.csv cargo.csv").exit_code == 0
+    expect run_command("v draft remove-b --as ann") == said("Granted as draft 1.")
+    expect run_command("v commit 1 --as ann") == said("Draft 1 is committed.")
+
+    ann.type_text("commit\n")
+    expect ann.wait_for_exit(1s) == 1
+    expect ann.stdout() == "Granted as draft 1.\n" and not has_c()
+  })
+}
+
 test "a session learns that its planner closed its draft from elsewhere" with scenarios {
   with_voyage(() => {
     ann = start_holding()
