@@ -537,3 +537,40 @@ test "whatever happens, the folder has just what the planners were told" (steps:
     }
   })
 }
+
+type Replacement = started_again | restored_from_backup
+
+test "a session whose plan was replaced changes nothing, and reports no outcome" (
+  replacement: Replacement,
+  in_session: Bool,
+  steps: Steps,
+  decision: Outcome?,
+) with scenarios {
+  with_sheets(() => {
+    expect run_command("v init limits.csv").exit_code == 0
+    backup = read_file("v/plan.json") else panic("init saves the plan")
+    write_change("add-c", "add,C,Oslo,Cadiz,20,0,0")
+    ann = start_holding()
+    match replacement {
+      :restored_from_backup => write_file("v/plan.json", backup)
+      :started_again => {
+        remove_file("v/plan.json")
+        expect run_command("v init limits.csv").exit_code == 0
+      }
+    }
+
+    // The session's number is given out again. A power cut would leave no session to try.
+    var told = Told {}
+    told.ask(:fish, false, in_session)
+    for step in steps.filter(step => step is not :cut_power) { told.follow(step) }
+    before = run_command("v status")
+
+    match decision {
+      some(outcome) => ann.type_text(if outcome is :committed { "commit\n" } else { "drop\n" })
+      none => ann.close_input()
+    }
+
+    expect ann.wait_for_exit(1s) == 1 and ann.stdout() == "Granted as draft 1.\n"
+    expect run_command("v status") == before
+  })
+}
