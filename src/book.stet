@@ -4,7 +4,9 @@ import ./cargo { Container, Name }
 import ./plan { Answer, Change, Draft, Outcome, Plan, times_aboard }
 import ./sessions { SessionId }
 
-pub data Closed { number: Int, planner: Name, outcome: Outcome }
+// A draft's number is used again if the plan is replaced, so only `session` tells a session that
+// this draft was its own.
+pub data Closed { number: Int, planner: Name, outcome: Outcome, session: SessionId? = none }
 pub Closed is Json
 
 // An open draft that lasts only as long as a session.
@@ -160,10 +162,17 @@ pub fn Book.propose(edit self, planner: Name, change: Change, session: SessionId
   answer
 }
 
-// Says whether there's an open draft with this number that isn't this session's.
-pub fn Book.is_foreign(self, number: Int, session: SessionId) -> Bool {
-  @plan.drafts.any(draft => draft.number == number)
-    and not @holds.any(hold => hold.number == number and hold.session == session)
+// Returns the session that holds this draft, or that held it until it was closed.
+pub fn Book.session_of(self, number: Int) -> SessionId? {
+  if @holds.first_where(hold => hold.number == number) is some(hold) { return hold.session }
+  past = try @closed.first_where(past => past.number == number)
+  past.session
+}
+
+pub spec fn Book.records(self, number: Int, planner: Name, outcome: Outcome) -> Bool {
+  any past in @closed {
+    past.number == number and past.planner == planner and past.outcome == outcome
+  }
 }
 
 pub type CloseError = unknown(Int) | belongs_to(Int, Name) | already(Int, Outcome)
@@ -183,9 +192,11 @@ pub fn Book.close(edit self, number: Int, planner: Name, outcome: Outcome) {
     succeeds
       and @plan.drafts == (old @plan.drafts).filter(draft => draft.number != number)
       and @holds == (old @holds).filter(hold => hold.number != number)
-      and @closed == old @closed + [Closed { number, planner, outcome }]
+      and @closed
+        == old @closed
+          + [Closed { number, planner, outcome, session: (old self).session_of(number) }]
   } else {
-    self == old self and succeeds == @closed.has(Closed { number, planner, outcome })
+    self == old self and succeeds == @records(number, planner, outcome)
   }
 
   claim @ports == old @ports and @plan.limits == old @plan.limits
@@ -205,6 +216,7 @@ pub fn Book.close(edit self, number: Int, planner: Name, outcome: Outcome) {
     @closed.count(past => past.number == number) == 0
   }
 
+  session = @session_of(number)
   @plan.settle(number, planner, outcome) catch e {
     if e is :belongs_to(owner) { fail CloseError.belongs_to(number, owner) }
     past = @closed.first_where(past => past.number == number) else fail CloseError.unknown(number)
@@ -214,5 +226,5 @@ pub fn Book.close(edit self, number: Int, planner: Name, outcome: Outcome) {
   }
 
   @holds.retain(hold => hold.number != number)
-  @closed.push(Closed { number, planner, outcome })
+  @closed.push(Closed { number, planner, outcome, session })
 }

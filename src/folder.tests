@@ -23,3 +23,12 @@ test "a book reads back as it was saved" (
 
   expect decode(encode(book).bytes) == book
 }
+
+test "a plan that was saved before outcomes had sessions is still read" {
+  book = decode(
+    `{"ports":["Oslo","Brest"],"limits":[],"settled":[],"drafts":[],"granted":1,"holds":[],`
+      + `"closed":[{"number":1,"planner":"ann","outcome":"dropped"}]}`
+  )
+
+  expect book.closed == [Closed { number: 1, planner: "ann", outcome: :dropped, session: none }]
+}

@@ -149,10 +149,14 @@ fn close(place: Path, planner: Name, number: Int, outcome: Outcome, session: Ses
   claim before Console.print(_) { folder.update returned _ }
 
   folder.update(place, (edit book) => {
-    claim if succeeds { book.closed.has(Closed { number, planner, outcome }) }
+    claim if succeeds { book.records(number, planner, outcome) }
 
-    // A voyage that's started again in the same folder numbers its drafts from 1 again.
-    if session is some(id) and book.is_foreign(number, id) { fail FolderError.replaced }
+    // A session closes no other draft, and takes no other draft's outcome for its own.
+    claim if succeeds and session is not none {
+      book.closed.has(Closed { number, planner, outcome, session })
+    }
+
+    if session is not none and book.session_of(number) != session { fail FolderError.replaced }
     book.close(number, planner, outcome)
   })
 
