@@ -423,6 +423,18 @@ test "a waiting change isn't put to a new voyage that has other ports" with scen
   })
 }
 
+test "a waiting change isn't put to a new voyage that has the same ports" with scenarios {
+  with_open_draft(() => {
+    bob = start_command("v draft add-d --as bob --wait 1h")
+    expect bob.wait_for_exit(5s) is none
+    expect run_command("w init limits.csv").exit_code == 0
+    write_file("v/plan.json", read_file("w/plan.json") else panic("init saves the plan"))
+    expect bob.wait_for_exit(5s) == 1
+    expect bob.stderr().ends_with("margins: v: the voyage was replaced while this command ran\n")
+    expect run_command("v status") == run_command("w status")
+  })
+}
+
 // These all travel on the first leg, which takes 100 t. At the start, none is aboard.
 table Crate | tonnes: Int {
   coal      | 60

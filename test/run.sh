@@ -86,3 +86,19 @@ expect 4 'Wait for draft 17.' draft y.csv --as bob
 echo commit >&3
 wait "$ann"
 expect 0 'X,Oslo,Brest,2,0,0' cargo
+
+# A waiting session isn't granted a draft in a copy of its folder, where it holds no lock.
+exec 3>&-
+printf 'action,container\nremove,X\n' > no-x.csv
+expect 0 'Granted as draft 18.' draft no-x.csv --as ann
+ln -s v current
+: > bob.out
+"$PROGRAM" current hold y.csv --as bob --wait 60s < /dev/null > bob.out 2>&1 &
+bob=$!
+await bob.out 'Wait for draft 18.'
+cp -R v copy
+ln -sfn copy current
+"$PROGRAM" current commit 18 --as ann
+if wait "$bob"; then exit 1; fi
+if grep Granted bob.out; then exit 1; fi
+await bob.out 'the voyage was replaced while this command ran'
