@@ -435,6 +435,26 @@ test "a waiting change isn't put to a new voyage that has the same ports" with s
   })
 }
 
+test "a change never reaches a voyage that was started after it was asked for" with scenarios {
+  asking = each("draft add-d --wait 1h", "hold add-d --wait 1h", "draft -")
+  start = each("limits.csv", "limits.csv cargo.csv", "roomy.csv cargo.csv")
+  with_open_draft(() => {
+    bob = start_command("v {asking} --as bob")
+    expect bob.wait_for_exit(5s) is none
+
+    // With the same cargo and the same draft, the new voyage looks just like the old one.
+    write_file("roomy.csv", limits_sheet.replace(",100,", ",200,"))
+    expect run_command("w init {start}").exit_code == 0
+    if each(false, true) { expect run_command("w draft add-c --as ann").exit_code == 0 }
+    write_file("v/plan.json", read_file("w/plan.json") else panic("init saves the plan"))
+
+    bob.type_text(read_file("add-d") else panic("with_voyage writes it"))
+    bob.close_input()
+    expect bob.wait_for_exit(5s) == 1 and bob.stdout() == ""
+    expect read_file("v/plan.json") == read_file("w/plan.json")
+  })
+}
+
 // These all travel on the first leg, which takes 100 t. At the start, none is aboard.
 table Crate | tonnes: Int {
   coal      | 60
