@@ -13,7 +13,11 @@ pub Closed is Json
 pub data Hold { number: Int, planner: Name, session: SessionId }
 pub Hold is Json
 
+// This is chosen at random, since one voyage may be just like the last.
+pub type VoyageId = Int where 0 <= it < 1 << 53
+
 pub type Book {
+  pub readonly voyage: VoyageId,
   pub readonly ports: List<Name>,
   pub readonly plan: Plan,
   pub readonly holds: List<Hold>,
@@ -67,6 +71,7 @@ pub table Flaw | message: Str {
 
 // Builds a book from parts that came from outside, and fails unless they keep its rules.
 pub fn Book.new(
+  voyage: VoyageId,
   take ports: List<Name>,
   take plan: Plan,
   take holds: List<Hold> = [],
@@ -77,7 +82,8 @@ pub fn Book.new(
       and holds_are_open(holds, plan.drafts)
       and is_each_open_or_closed(plan, closed))
   claim if succeeds {
-    result.ports == ports
+    result.voyage == voyage
+      and result.ports == ports
       and result.plan == plan
       and result.holds == holds
       and result.closed == closed
@@ -92,7 +98,7 @@ pub fn Book.new(
   }
 
   check_closed(plan, closed)
-  Book { ports, plan, holds, closed }
+  Book { voyage, ports, plan, holds, closed }
 }
 
 fn check_closed(plan: Plan, closed: [Closed]) {
@@ -130,7 +136,8 @@ pub fn Book.propose(edit self, planner: Name, change: Change, session: SessionId
 
   claim result == (old @plan).answer_to(change)
   claim if result is not :granted(_) { self == old self }
-  claim @ports == old @ports and @plan.limits == old @plan.limits and @closed == old @closed
+  claim @voyage == old @voyage and @ports == old @ports
+  claim @plan.limits == old @plan.limits and @closed == old @closed
   claim every container: Container {
     times_aboard(@plan, container) == times_aboard(old @plan, container)
   }
@@ -199,7 +206,7 @@ pub fn Book.close(edit self, number: Int, planner: Name, outcome: Outcome) {
     self == old self and succeeds == @records(number, planner, outcome)
   }
 
-  claim @ports == old @ports and @plan.limits == old @plan.limits
+  claim @voyage == old @voyage and @ports == old @ports and @plan.limits == old @plan.limits
 
   // A commit changes the cargo by just its draft's lists, and a drop doesn't change it.
   claim every draft in old @plan.drafts {

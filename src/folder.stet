@@ -4,12 +4,13 @@ import file_watch
 import io
 import json { Json }
 import tasks
-import ./book { Book, Closed, Hold }
+import ./book { Book, Closed, Hold, VoyageId }
 import ./cargo { Container, Limit, Name }
 import ./plan { Draft, Plan, times_aboard }
 import ./sessions
 
 data Saved {
+  voyage: VoyageId = 0,  // The earliest plans were saved without one.
   ports: List<Name>,
   limits: List<Limit>,
   settled: List<Container>,
@@ -37,6 +38,7 @@ fn plan_file(folder: Path) -> Path { "{folder}/plan.json" }
 fn encode(book: Book) -> Text {
   plan = book.plan
   json.encode(Saved {
+    voyage: book.voyage,
     ports: book.ports,
     limits: plan.limits,
     settled: plan.settled,
@@ -53,7 +55,7 @@ fn decode(contents: [u8]) -> Book {
     fail FolderError.damaged("it breaks a limit, or repeats a container or a draft")
   }
 
-  Book.new(saved.ports, plan, saved.holds, saved.closed) catch flaw {
+  Book.new(saved.voyage, saved.ports, plan, saved.holds, saved.closed) catch flaw {
     fail FolderError.damaged(flaw.message)
   }
 }

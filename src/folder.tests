@@ -3,6 +3,7 @@ import ./plan { Change }
 
 // A plan that couldn't be read back would keep its granted drafts from committing.
 test "a book reads back as it was saved" (
+  voyage: VoyageId,
   planner: Name,
   containers: List<Container>,
   session: sessions.SessionId,
@@ -14,7 +15,7 @@ test "a book reads back as it was saved" (
     max: Amount.units(Int.max_value()),
   }
 
-  var book = Book.new(["Oslo", "Brest"], Plan.new([widest], []))
+  var book = Book.new(voyage, ["Oslo", "Brest"], Plan.new([widest], []))
   for at, container in containers {
     change = Change { adds: [Container { ..container, load_port: 0, discharge_port: 1 }] }
     answer = book.propose(planner, change, if at % 3 == 0 { session } else { none })
@@ -24,7 +25,7 @@ test "a book reads back as it was saved" (
   expect decode(encode(book).bytes) == book
 }
 
-test "a plan that was saved before outcomes had sessions is still read" {
+test "a plan that was saved before voyages had ids and outcomes had sessions is still read" {
   book = decode(
     `{"ports":["Oslo","Brest"],"limits":[],"settled":[],"drafts":[],"granted":1,"holds":[],`
       + `"closed":[{"number":1,"planner":"ann","outcome":"dropped"}]}`

@@ -2,7 +2,7 @@
 import cli
 import io
 import system
-import ./book { Book, CloseError, Closed }
+import ./book { Book, CloseError, Closed, VoyageId }
 import ./cargo { Container, Name }
 import ./folder { FolderError }
 import ./plan { Answer, Change, Outcome, Plan }
@@ -73,7 +73,7 @@ fn init(place: Path, limits_file: cli.File, cargo_file: cli.File?) {
     fail Stop { exit: :bad_input, message: report.unsound_start(reason, voyage.ports) }
   }
 
-  book = Book.new(voyage.ports, plan) catch _ {
+  book = Book.new(Random.below(1 << 53), voyage.ports, plan) catch _ {
     panic("a new voyage has no drafts, and its sheets name only its ports")
   }
 
@@ -121,21 +121,26 @@ fn keep_asking<E>(
   }
 }
 
-// A change names its ports by position, so it's kept with the ports that it was read against.
-data Request { planner: Name, change: Change, ports: List<Name> }
+// A change is meant for one voyage, and names that voyage's ports by position.
+data Request { planner: Name, change: Change, voyage: VoyageId, ports: List<Name> }
 
 // The input may be slow to come, so it's read while the folder isn't locked.
 fn read_request(place: Path, planner: Name, name: Str, file: Path?) -> Request {
-  ports = folder.read(place).ports
-  change = read_sheet(name, file, text => sheets.read_change(text, ports))
-  Request { planner, change, ports }
+  book = folder.read(place)
+  change = read_sheet(name, file, text => sheets.read_change(text, book.ports))
+  Request { planner, change, voyage: book.voyage, ports: book.ports }
 }
 
 fn propose(place: Path, request: Request, wait: Duration, session: SessionId?) -> Answer {
   claim before Console.print(_) { last folder.update returned _ }
 
   answer = keep_asking(place, wait, request.ports, () => folder.update(place, (edit book) => {
-    if book.ports != request.ports { fail FolderError.replaced }
+    claim if old book.voyage != request.voyage { fails and book == old book }
+
+    if book.voyage != request.voyage or book.ports != request.ports { fail FolderError.replaced }
+
+    // A copy of the folder has none of the session's locks, so its draft would be dropped at once.
+    if session is some(id) and not sessions.is_running(place, id) { fail FolderError.replaced }
 
     // allow(slow-guard): one pass over the change is little beside saving the plan.
     book.propose(request.planner, request.change, session)
