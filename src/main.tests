@@ -410,6 +410,23 @@ test "a session isn't taken for dead while it commits" with scenarios {
   )
 }
 
+// Starts a command, and suspends it as Ctrl-Z would when it gets to this file.
+fn start_suspended(arguments: Str, at: Str) -> HostProcess {
+  scenarios.set_disk_fault(:stalled(at))
+  command = start_command(arguments)
+  expect command.wait_for_exit(1s) is none
+  command.signal(:stop)
+  scenarios.set_disk_fault(:ok)
+  command
+}
+
+test "a suspended status holds up nobody's commit" with scenarios {
+  with_open_draft(() => {
+    _ = start_suspended("v status", at: "v/plan.json")
+    expect start_command("v commit 1 --as ann").wait_for_exit(1m) == 0
+  })
+}
+
 test "a waiting change isn't put to a new voyage that has other ports" with scenarios {
   with_open_draft(() => {
     write_file("other.csv", limits_sheet.replace("Oslo", "Bergen"))
