@@ -107,6 +107,9 @@ fn drop_abandoned(folder: Path, edit book: Book) {
 }
 
 pub fn read(folder: Path) -> Book {
+  // However many planners look, and however slowly, they keep nobody from committing.
+  claim io.lock never called
+
   _lock = lock(folder, shared: true)
   var book = load(folder)
   drop_abandoned(folder, edit book)

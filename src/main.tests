@@ -427,6 +427,31 @@ test "a suspended status holds up nobody's commit" with scenarios {
   })
 }
 
+test "a command that only looks holds up nobody, and sees a plan that there really was"
+    with scenarios {
+  (look, file) = (each("v status", "v cargo"), each("v/plan.json", "v/sessions"))
+  with_voyage(() => {
+    ann = start_holding()
+    before = run_command(look).stdout
+    looker = start_suspended(look, at: file)
+
+    // If the session commits and ends, the looker mustn't take it to have abandoned its draft.
+    ending = each("commit", "drop", "kill", "stay")
+    match ending {
+      "kill" => ann.signal(:kill)
+      "stay" => expect start_command("v draft remove-b --as bob").wait_for_exit(1s) == 0
+      else => {
+        ann.type_text("{ending}\n")
+        expect ann.wait_for_exit(1s) == 0
+      }
+    }
+
+    looker.signal(:cont)
+    expect looker.wait_for_exit(1s) == 0
+    expect looker.stdout() == before or looker.stdout() == run_command(look).stdout
+  })
+}
+
 test "a waiting change isn't put to a new voyage that has other ports" with scenarios {
   with_open_draft(() => {
     write_file("other.csv", limits_sheet.replace("Oslo", "Bergen"))
