@@ -1,5 +1,5 @@
 // A voyage's folder, which planners take turns at by locking it. Everything is in one file that's
-// replaced whole, so a crash leaves either the old plan or the new one.
+// replaced whole, so a crash leaves, and a reader sees, either the old plan or the new one.
 import file_watch
 import io
 import json { Json }
@@ -71,10 +71,8 @@ pub fn create(folder: Path, book: Book) {
   }
 }
 
-fn lock(folder: Path, shared: Bool) -> io.Lock {
-  io.lock("{folder}/", shared: shared) catch io.Error { reason: :missing, .. } {
-    fail FolderError.no_voyage
-  }
+fn lock(folder: Path) -> io.Lock {
+  io.lock("{folder}/") catch io.Error { reason: :missing, .. } { fail FolderError.no_voyage }
 }
 
 fn load(folder: Path) -> Book {
@@ -85,7 +83,8 @@ fn load(folder: Path) -> Book {
   decode(contents)
 }
 
-// The folder has to be locked, or a session could commit its draft and end after the book was read.
+// A session could commit its draft and end after the book was read. So the caller has to lock the
+// folder first, or see afterward that the plan hasn't changed.
 fn drop_abandoned(folder: Path, edit book: Book) {
   claim every container: Container {
     times_aboard(book.plan, container) == times_aboard(old book.plan, container)
@@ -110,10 +109,12 @@ pub fn read(folder: Path) -> Book {
   // However many planners look, and however slowly, they keep nobody from committing.
   claim io.lock never called
 
-  _lock = lock(folder, shared: true)
-  var book = load(folder)
-  drop_abandoned(folder, edit book)
-  book
+  loop {
+    saved = load(folder)
+    var book = copy saved
+    drop_abandoned(folder, edit book)
+    if book == saved or load(folder) == saved { return book }
+  }
 }
 
 // Lets `change` edit the book while other planners wait. If it fails, nothing is saved.
@@ -125,7 +126,7 @@ pub fn update<R: Owned, E>(folder: Path, change: fn(edit Book) -> R fails E) -> 
   claim before io.save(_, _, durable) { durable } except [change]
   claim if succeeds { io.save never failed } except [change]
 
-  _lock = lock(folder, shared: false)
+  _lock = lock(folder)
   before = load(folder)
   var book = copy before
   drop_abandoned(folder, edit book)

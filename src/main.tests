@@ -410,9 +410,9 @@ test "a session isn't taken for dead while it commits" with scenarios {
   )
 }
 
-// Starts a command, and suspends it as Ctrl-Z would when it gets to this file.
-fn start_suspended(arguments: Str, at: Str) -> HostProcess {
-  scenarios.set_disk_fault(:stalled(at))
+// Starts a command, and suspends it as Ctrl-Z would while it reads the plan.
+fn start_suspended(arguments: Str) -> HostProcess {
+  scenarios.set_disk_fault(:stalled("v/plan.json"))
   command = start_command(arguments)
   expect command.wait_for_exit(1s) is none
   command.signal(:stop)
@@ -422,18 +422,18 @@ fn start_suspended(arguments: Str, at: Str) -> HostProcess {
 
 test "a suspended status holds up nobody's commit" with scenarios {
   with_open_draft(() => {
-    _ = start_suspended("v status", at: "v/plan.json")
+    _ = start_suspended("v status")
     expect start_command("v commit 1 --as ann").wait_for_exit(1m) == 0
   })
 }
 
 test "a command that only looks holds up nobody, and sees a plan that there really was"
     with scenarios {
-  (look, file) = (each("v status", "v cargo"), each("v/plan.json", "v/sessions"))
+  look = each("v status", "v cargo")
   with_voyage(() => {
     ann = start_holding()
     before = run_command(look).stdout
-    looker = start_suspended(look, at: file)
+    looker = start_suspended(look)
 
     // If the session commits and ends, the looker mustn't take it to have abandoned its draft.
     ending = each("commit", "drop", "kill", "stay")
