@@ -163,6 +163,14 @@ test "a refusal gives every reason" with scenarios {
   })
 }
 
+test "a no-break space doesn't get a container aboard twice" with scenarios {
+  with_voyage(() => {
+    write_change("again", "add,A\u{a0},Oslo,Brest,1,0,0")
+    expect run_command("v draft again --as ann").exit_code == 2
+    expect run_command("v status").stdout.ends_with("No drafts are open.\n")
+  })
+}
+
 test "a draft is closed once, by its planner, who may safely ask again" with scenarios {
   with_voyage(() => {
     expect run_command("v draft add-c") == stopped(2, "say who you are, with --as NAME")
