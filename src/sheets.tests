@@ -1,3 +1,5 @@
+import unicode
+
 const ports: List<Name> = ["Oslo", "Le Havre", "Cadiz"]
 const legs_header = "from,to,min_weight,max_weight,min_trim,max_trim,min_list,max_list\n"
 const change_header = "action,container,from,to,weight,forward,starboard\n"
@@ -71,6 +73,19 @@ test "a weight is never rounded, missing or negative" {
     == "weight: must be above 0 and at most 1000000, on line 2"
   expect change_problem("add,A,Oslo,Cadiz,{each("", "1.0001", "heavy")},0,0")
     .starts_with("weight: ")
+}
+
+test "a container's name that looks like another's is the same name, or is reported" {
+  for code in u32(0)..=0x10ffff {
+    c = Char.of(code) else continue
+    if not (c.is_space() or unicode.is_default_ignorable(c)) { continue }
+    for name in ["{c}A 1", "A{c}1", "A 1{c}"] {
+      sheet = change_header + "add,\"{name}\",Le Havre,Cadiz,2.5,-10,0.25"
+      added = read_change(sheet, ports).adds catch _ { List<Container>() }
+      loaded = read_cargo(sheet, ports) catch _ { List<Container>() }
+      for container in added + loaded { expect container.id == "A 1" }
+    }
+  }
 }
 
 test "an empty file isn't an empty list of cargo" {
