@@ -1,5 +1,6 @@
 // The CSV files that planners supply: a voyage's limits, lists of cargo, and changes.
 import csv
+import unicode
 import ./cargo { Amount, Container, Limit, Measure, Metres, Name, Tonnes }
 import ./plan { Change }
 
@@ -99,8 +100,19 @@ ContainerRow is csv.Csv
 
 const stowage_columns: List<Text> = ["from", "to", "weight", "forward", "starboard"]
 
+// One of these would let a container aboard again, under a name that looks the same. A Name may
+// have them, so that a plan which already does can still be read, and the container removed.
+fn is_hidden(c: Char) -> Bool {
+  (c.is_space() and c != ' ') or unicode.is_default_ignorable(c)
+}
+
 fn read_container(row: csv.Reader, ports: [Name]) -> Container {
   ContainerRow { container, from, to, weight, forward, starboard } = read_row<ContainerRow>(row)
+  if container.chars.first_where(c => is_hidden(c)) is some(c) {
+    code = Int(c).hex(4).upper_ascii()
+    fail bad_row(row, "the container's name has a hidden character, U+{code}")
+  }
+
   load_port = ports.find(from) else fail bad_row(row, "the voyage doesn't call at {from}")
   discharge_port = ports.find(to) else fail bad_row(row, "the voyage doesn't call at {to}")
   if discharge_port <= load_port { fail bad_row(row, "{to} doesn't come after {from}") }

@@ -88,6 +88,12 @@ test "a container's name that looks like another's is the same name, or is repor
   }
 }
 
+test "a hidden character is named, and doesn't stop a removal" {
+  expect change_problem("add,A\u{a0},Oslo,Cadiz,1,0,0")
+    == "the container's name has a hidden character, U+00A0, on line 2"
+  expect change_problem("remove,A\u{a0},,,,,") == "none"
+}
+
 test "an empty file isn't an empty list of cargo" {
   expect read_cargo("", ports) fails BadSheet {
     message: "the first line has to name the columns, including container",
@@ -95,13 +101,19 @@ test "an empty file isn't an empty list of cargo" {
 }
 
 test "cargo reads back as it was written" (
-  id: Name,
+  name: Name,
   weight: Tonnes,
   forward: Metres,
   starboard: Metres,
 ) {
+  id = name + each("", "\u{200b}")
   container = Container { ..crate, id, weight, forward, starboard }
-  expect read_cargo(write_cargo([container], ports), ports) == [container]
+  sheet = write_cargo([container], ports)
+  if id.chars.any(c => (c.is_space() and c != ' ') or unicode.is_default_ignorable(c)) {
+    expect read_cargo(sheet, ports) fails BadSheet { .. }
+  } else {
+    expect read_cargo(sheet, ports) == [container]
+  }
 }
 
 test "a damaged change is read or reported, without a panic" (position: u16, new_byte: u8?) {
