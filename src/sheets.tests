@@ -53,6 +53,16 @@ test "a change is read as a spreadsheet saves it" {
   expect read_change("action,container\nremove,B", ports) == Change { removes: Set.of(["B"]) }
 }
 
+test "blank rows and unknown columns are ignored, as NOTES.md says" {
+  text = each(
+    ",\naction,container\nremove,B\n",
+    "action,container\nremove,B\n  \n",
+    "action,container,note,note\nremove,B,late,wet\n",
+  )
+
+  expect read_change(text, ports) == Change { removes: Set.of(["B"]) }
+}
+
 test "a mistake in a change is reported with its line" {
   expect change_problem("") == "it doesn't add or remove anything"
   expect change_problem("add,A,Oslo,Rome,1,0,0") == "the voyage doesn't call at Rome, on line 2"
