@@ -63,6 +63,43 @@ test "blank rows and unknown columns are ignored, as NOTES.md says" {
   expect read_change(text, ports) == Change { removes: Set.of(["B"]) }
 }
 
+type Clutter = blank_row(at: u8, commas: u8, has_space: Bool) | column(at: u8, Remark)
+
+table Remark | cell: Str {
+  empty      | ""
+  note       | "note"
+  loud       | " NOTE"
+  two_lines  | "\"wet,\nlate\""
+}
+
+// Returns the rows as a sheet, with blank rows and unknown columns put in among them.
+fn cluttered(rows: [Text], clutter: [Clutter]) -> Text {
+  var cells = rows.map(row => row.split(',').map(cell => copy cell))
+  for item in clutter {
+    :column(at, remark) = item else continue
+    for edit row in cells { row.insert(Int(at) % (row.size + 1), remark.cell) }
+  }
+
+  var lines = cells.map(row => row.join(","))
+  for item in clutter {
+    :blank_row(at, commas, has_space) = item else continue
+    blank = ",".repeat(Int(commas) % 12) + if has_space { " " } else { "" }
+    lines.insert(Int(at) % (lines.size + 1), blank)
+  }
+
+  lines.join("\n")
+}
+
+test "no blank row or unknown column changes what a sheet says" (clutter: List<Clutter>) {
+  legs: List<Text> = [legs_header.trim(), "Oslo,Le Havre,1,2,-3,4,-5,6"]
+  expect read_voyage(cluttered(legs, clutter)) == read_voyage(legs.join("\n"))
+
+  rows: List<Text> = [change_header.trim(), "add,A,Le Havre,Cadiz,2.5,-10,0.25"]
+  expect read_cargo(cluttered(rows, clutter), ports) == [crate]
+  expect read_change(cluttered(rows + ["remove,B,,,,,"], clutter), ports)
+    == Change { removes: Set.of(["B"]), adds: [crate] }
+}
+
 test "a mistake in a change is reported with its line" {
   expect change_problem("") == "it doesn't add or remove anything"
   expect change_problem("add,A,Oslo,Rome,1,0,0") == "the voyage doesn't call at Rome, on line 2"
