@@ -17,18 +17,39 @@ fn read_row<T: csv.Csv + Owned>(row: csv.Reader) -> T {
   }
 }
 
-// Asking for one column keeps an empty or mistaken file from passing for a sheet with no rows.
-fn for_each_row(text: Str, needed_column: Str, handle: fn(csv.Reader) fails BadSheet) {
-  {
-    var reader = csv.named_reader(text, ',')
-    reader.rename_columns(name => name.trim().lower_ascii())
-    if not reader.names.has(needed_column) {
-      fail BadSheet { message: "the first line has to name the columns, including {needed_column}" }
+// Empties the blank rows and the unknown headings, which the reader would otherwise hold to its
+// rules, and puts the other headings in lower case. Each row stays on its line.
+fn tidy(text: Str, columns: [Text]) -> Text {
+  var reader = csv.reader(text, ','), writer = csv.Writer.for_programs(',', line_ending: :lf)
+  var tidied = "", line = 1
+  while reader.next() {
+    if reader.row.all(cell => cell.is_blank()) { continue }
+    if tidied.is_empty() {
+      headings = reader.row.map(cell => cell.trim().lower_ascii())
+      writer.write_row(headings.map(heading => if columns.has(heading) { heading } else { "" }))
+    } else {
+      writer.write_row(reader.row)
     }
 
-    while reader.next() {
-      if not reader.row.all(cell => cell.is_blank()) { handle(reader) }
+    row = writer.take_text()
+    tidied.add("\n".repeat(reader.line - line) + row)
+    line = reader.line + row.count("\n")
+  }
+
+  tidied
+}
+
+// Asking for the first column keeps an empty or mistaken file from passing for a sheet with no
+// rows.
+fn for_each_row(text: Str, columns: [Text], handle: fn(csv.Reader) fails BadSheet) {
+  {
+    tidied = tidy(text, columns)
+    var reader = csv.named_reader(tidied, ',')
+    if not reader.names.has(columns[0]) {
+      fail BadSheet { message: "the first line has to name the columns, including {columns[0]}" }
     }
+
+    while reader.next() { handle(reader) }
   } catch csv.ParseError(e) {
     fail BadSheet { message: "{e}" }
   }
@@ -82,7 +103,7 @@ fn Voyage.add_leg(edit self, row: csv.Reader) {
 
 pub fn read_voyage(text: Str) -> Voyage {
   var voyage = Voyage {}
-  for_each_row(text, "from", row => voyage.add_leg(row))
+  for_each_row(text, csv.column_names<LegRow>(), row => voyage.add_leg(row))
   if voyage.ports.is_empty() { fail BadSheet { message: "it has no legs" } }
   voyage
 }
@@ -121,7 +142,11 @@ fn read_container(row: csv.Reader, ports: [Name]) -> Container {
 
 pub fn read_cargo(text: Str, ports: [Name]) -> List<Container> {
   var containers = List<Container>()
-  for_each_row(text, "container", row => containers.push(read_container(row, ports)))
+  for_each_row(
+    text,
+    csv.column_names<ContainerRow>(),
+    row => containers.push(read_container(row, ports)),
+  )
   containers
 }
 
@@ -148,7 +173,7 @@ ActionRow is csv.Csv
 
 pub fn read_change(text: Str, ports: [Name]) -> Change {
   var change = Change {}, seen = Set<(Action, Name)>()
-  for_each_row(text, "action", row => {
+  for_each_row(text, csv.column_names<ActionRow>() + stowage_columns, row => {
     ActionRow { action, container } = read_row<ActionRow>(row)
     if seen.has((action, container)) {
       fail bad_row(row, "an earlier line also says to {action.name} {container}")

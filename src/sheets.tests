@@ -100,6 +100,17 @@ test "no blank row or unknown column changes what a sheet says" (clutter: List<C
     == Change { removes: Set.of(["B"]), adds: [crate] }
 }
 
+test "what's ignored hides no mistake, and still counts toward its line" {
+  text = ",,\naction,container,\"long\nnote\"\n \nremove,A,\"wet\r\nlate\"\n\nremove,A,\n"
+  expect read_change(text, ports) fails BadSheet {
+    message: "an earlier line also says to remove A, on line 8",
+  }
+
+  expect read_change("action,container,Container\nremove,A,B", ports) fails BadSheet {
+    message: "two columns have the same name, on line 1",
+  }
+}
+
 test "a mistake in a change is reported with its line" {
   expect change_problem("") == "it doesn't add or remove anything"
   expect change_problem("add,A,Oslo,Rome,1,0,0") == "the voyage doesn't call at Rome, on line 2"
