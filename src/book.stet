@@ -171,6 +171,18 @@ pub fn Book.propose(edit self, planner: Name, change: Change, session: SessionId
 
 // Returns the session that holds this draft, or that held it until it was closed.
 pub fn Book.session_of(self, number: Int) -> SessionId? {
+  claim every id: SessionId {
+    (result == id)
+      == (@holds.any(hold => hold.number == number and hold.session == id)
+        or @closed.any(past => past.number == number and past.session == id))
+  }
+
+  prove @holds.count(hold => hold.number == number) <= 1
+  prove @closed.count(past => past.number == number) <= 1
+  prove if @holds.any(hold => hold.number == number) {
+    @closed.count(past => past.number == number) == 0
+  }
+
   if @holds.first_where(hold => hold.number == number) is some(hold) { return hold.session }
   past = try @closed.first_where(past => past.number == number)
   past.session
