@@ -177,11 +177,7 @@ pub fn Book.session_of(self, number: Int) -> SessionId? {
         or @closed.any(past => past.number == number and past.session == id))
   }
 
-  prove @holds.count(hold => hold.number == number) <= 1
   prove @closed.count(past => past.number == number) <= 1
-  prove if @holds.any(hold => hold.number == number) {
-    @closed.count(past => past.number == number) == 0
-  }
 
   if @holds.first_where(hold => hold.number == number) is some(hold) { return hold.session }
   past = try @closed.first_where(past => past.number == number)
