@@ -5,6 +5,7 @@ grants a draft only if every leg stays within its weight and balance limits whic
 later committed or dropped. Otherwise it refuses the change, or names the drafts to wait for.
 
 There's no server. Planners share a folder, and take turns at it through the kernel's file locks.
+They all have to run `margins` on one machine, since a folder's lock may not be seen from another.
 
 ## Try it
 
@@ -98,9 +99,12 @@ These hold for every plan that the program works on, including one read back fro
   succeeds and changes nothing, and asking for the other one fails. A session is only ever tied to
   an open draft. When ended sessions are cleared away, no other draft goes, and the cargo stays as
   it is.
+- **Replaced plans.** A change is put only to a plan with the id of the voyage that it was read
+  against. A session reports a commit or a drop only of a draft that's on record as its own.
 - **Saving.** The text that's saved reads back as the same voyage. `draft`, `hold`, `commit` and
-  `drop` take the folder's exclusive lock before they read the plan to change it. They report a
-  grant, a commit or a drop only after a durable save or a sync has succeeded.
+  `drop` take an exclusive lock before they read the plan to change it. They report a grant, a
+  commit or a drop only after a durable save or a sync has succeeded. Just looking at the plan
+  doesn't take that lock.
 
 The proofs are about calls that finish. Closing a draft in memory is also proved never to crash, but
 nothing is proved about running out of memory or time. They stop at the calls to the operating
@@ -111,11 +115,12 @@ system.
 - **Input and output.** That's reading the CSV files and the command line, passing what was read to
   the proved code, and all that's printed, including exit codes. The reasons for a refusal and the
   totals that are in doubt are compared with a model that tries every mix.
-- **The folder.** That covers `init`, holding the lock until the save is done, saving whatever has
-  changed, telling whether a session is running, and waking a planner who waits. These run on a
-  simulated machine with races, kills, power cuts, a failing disk and a deleted lock file, where
+- **The folder.** That covers `init` and its giving each voyage a new id, locking the right folder
+  until the save is done, saving whatever has changed, telling whether a session is running, what's
+  seen by looking during a change, and waking a planner who waits. These run on a simulated machine
+  with races, kills, power cuts, a failing disk, a deleted lock file and a replaced plan, where
   generated runs of commands are compared with what the planners were told. The built program is
-  also run with 40 planners at once, a killed session and a deleted lock file.
+  also run with 40 planners at once, a killed session, a deleted lock file and a copied folder.
 - **Size.** A voyage of 30 legs and 100,000 containers took under a second for each command.
 
 Separate accounts and network file systems haven't been tried.
@@ -125,5 +130,5 @@ Separate accounts and network file systems haven't been tried.
 - A saved plan is checked against its limits, its ports and its record of drafts each time that it's
   read, and a damaged one is reported. That check is proved to pass just the plans that keep those
   rules, so it can't notice an edit that keeps them.
-- A change is checked against the voyage's ports before it's judged, and a session checks that an
-  open draft is still its own before it closes it.
+- A change is checked against the voyage's id and ports before it's judged, and a session checks
+  that a draft is its own before it closes it. If the plan was replaced, the command fails.
