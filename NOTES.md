@@ -1,69 +1,81 @@
 # Notes
 
 ## Open questions
-- **What is "balance"?** It's taken to be two moments for each leg, in tonne-metres: trim (weight
-  times distance forward) and list (weight times distance to starboard). Height, slots, stack
-  weights and hull stress aren't checked. The limits are for the containers alone, so whoever
-  supplies them allows for the ship, its fuel and its ballast.
-- **Must a change that's told to wait have a chance?** Each total is judged by itself, from its best
-  and worst values, as the spec describes. So a change that needs a draft to commit for one limit,
-  and to be dropped for another, is told to wait, and is refused once that draft is settled. Finding
-  every such case early would mean trying every mix of the drafts.
-- **May later drafts prolong a wait?** The spec has no queue, so a draft that's granted while I wait
-  can make my change uncertain again. Rule 4 is read as being about the drafts that were open when I
-  was told to wait. A promise beyond that would mean holding up changes that are safe.
-- **Who may settle a draft?** Only the planner who made it. A planner's name is taken on trust, so
-  it prevents slips, and a colleague can use it to drop a forgotten draft. The folder's permissions
-  decide who gets in.
-- **Can a draft commit on a full or failing disk?** No rule of the plan can stop a commit, but the
-  disk can. The draft then keeps its room, and the commit can be tried again.
-- **Will planners work from several machines?** They're taken to share one. On NFS or SMB, a lock on
-  a folder may keep out only that machine's commands, so two machines could grant the same room, or
-  lose a commit. The alternative is to lock a file as well, which needs a real share to try it on.
-- **May a suspended command hold up commits?** One that's stopped, as by Ctrl-Z, in the moment when
-  it has its turn at the folder holds up every other change until it goes on or is ended. Taking its
-  turn away would let it save a stale plan later. `status` and `cargo` take no turn.
-- **Should a session outlive a move of the folder to another disk?** A copy has none of the
-  sessions' locks, so their drafts are dropped there, as after a power cut. Their planners learn of
-  it when they type `commit`.
-- **Should an edit to plan.json be noticed?** One that keeps the rules, such as a lighter container
-  or an older backup, is believed. A checksum would catch a slip, but would also stop repairs by
-  hand.
+- **If two amendments of one draft are both waiting, should the newer one win?** Whichever is
+  granted first does, and the other fails and says so. So an older request never overwrites a newer
+  one that was granted, but it can get in ahead of one that's still waiting. To prevent that, a
+  waiting amendment would have to be recorded in the folder, and cancel the earlier ones.
 
 ## Rules that must always hold
 1. Every leg stays within its weight and balance limits, whichever open drafts are committed and
-   whichever are dropped.
+   whichever are dropped, and after any amendments.
 2. Room that an uncommitted removal would free is never lent to another draft.
-3. A granted draft can always commit, and the commit makes just the change that was granted.
+3. A granted draft can always commit, and the commit makes just its latest granted change.
 4. I'm refused outright only if no mix of the open drafts would let my change through. If I'm told
-   to wait, I get a definite answer once the drafts that were named are settled.
+   to wait, I get a definite answer once the drafts that were named are settled, unless another
+   draft or amendment has been granted meanwhile.
 5. No container is aboard twice, or is removed twice, or is in two open drafts.
-6. A grant or a commit that I was told of is never lost or half made, whatever other planners do at
-   the same moment, and even if the program is killed or the power fails.
+6. A grant, an amendment or a commit that I was told of is never lost or half made, whatever other
+   planners do at the same moment, and even if the program is killed or the power fails.
+7. Amending never costs me my room. At every moment, my open draft has wholly its old change or
+   wholly its new one, and can commit.
+8. An older request to amend a draft never overwrites a newer one.
 
 ## Other rules
+- Balance is trim and list alone. Height, slots, stack weights and hull stress aren't checked. The
+  limits are for the containers, so whoever supplies them allows for the ship, its fuel and its
+  ballast.
 - A total that's exactly at its limit is within it. Nothing is rounded: a number with too many
   places is an error.
 - A draft may use the room that it frees itself. Two drafts never share room, even if one planner
-  made both, and a draft can't be amended.
+  made both.
+- Each total is judged by itself, from its best and worst values. So a change that needs a draft to
+  commit for one limit, and to be dropped for another, is told to wait, and is refused once that
+  draft is settled.
 - A container is in at most one open draft, so a second change that names it has to wait.
 - A wait names every draft that would move a total that's in doubt, however little. Closing only
   some of them may be enough.
-- Waiting reserves nothing, and there's no queue, so a later change may get the room first.
+- Waiting reserves nothing, and there's no queue, so a later draft or amendment may get the room
+  first, or prolong a wait.
 - `--wait` limits the wait for drafts. A command that may change the plan waits for its turn at the
-  folder for as long as that takes.
-- A `draft` that's killed, or whose disk fails, may have been granted without saying so. `status`
-  shows it.
+  folder for as long as that takes. One that's suspended during its turn, as by Ctrl-Z, holds up
+  every other change until it goes on or is ended. `status`, `cargo` and `show` take no turn.
+- Only the planner who made a draft may amend, commit or drop it. A planner's name is taken on
+  trust, so a colleague can use it to drop a forgotten draft. The folder's permissions decide who
+  gets in.
+- An amendment is judged as a new draft would be if the one that it amends weren't open. So it may
+  use that draft's room and containers, and an old removal counts only if it's listed again.
+- An amended draft keeps its number, its planner, its place in every list and its session. What it
+  no longer needs is free at once. A refusal or a wait leaves it as it was.
+- While an amendment waits, the draft can still be committed, dropped or amended. The waiting one
+  then fails, even if the other amendment left the change as it was. Two amendments may wait for
+  each other until their time is up.
+- An amendment begins when it first reads the plan, which it does before it reads its change. If the
+  draft is closed or amended while the change is still being read, it fails once that's been read.
+- `amend` reports an unknown, closed or colleague's draft ahead of any mistake in the change.
+- A `draft` or an `amend` that's killed, or whose disk fails, may have been granted without saying
+  so. `status` shows it.
+- A full or failing disk can stop a commit. The draft then keeps its room, and the commit can be
+  tried again.
 - A session whose input ends drops its draft, and exits with 1. One that can't save a commit or a
   drop keeps its draft, and asks again.
+- A session's `amend FILE` never waits, and takes `-` as a file's name. The session goes on after
+  any answer, a bad or missing file, a failure to save, a damaged plan, or another amendment that
+  got in first. It fails if its draft is closed or is no longer its own.
 - A session whose locks can't be tested, such as when the file `sessions` can't be read, counts as
   running. Its draft keeps its room until it's dropped by its number.
+- A copy of the folder, or a move to another disk, has none of the sessions' locks, so their drafts
+  are dropped there. Their planners learn of it when they type `commit` or `amend`.
 - If the voyage is started again, or a backup from before a session's grant is restored, the session
-  fails when it's told to commit or drop, and leaves the other drafts alone. `commit NUMBER` and
-  `drop NUMBER` always mean the plan that's in the folder now.
-- A change that's still waiting, or still being read, when the voyage is started again fails, even
-  if the new voyage is just like the old one. So does a waiting `hold` whose folder is replaced by a
-  copy.
+  fails when it's told to commit, drop or amend, and leaves the other drafts alone. A NUMBER on the
+  command line always means the plan that's in the folder now.
+- A change or an amendment that's still waiting, or still being read, when the voyage is started
+  again fails, even if the new voyage is just like the old one. So does a waiting `hold` whose
+  folder is replaced by a copy, and an amendment whose draft is different in a restored backup.
+- An edit to plan.json that keeps the rules, such as a lighter container or an older backup, is
+  believed.
+- Planners have to share one machine. On NFS or SMB, two machines could grant the same room, or lose
+  a commit.
 - The limits can't be changed once a voyage has started, and its first cargo has to be within them.
 - Names are compared exactly, including their case. A second call at a port, or a second journey by
   one container, needs a name of its own.
