@@ -51,6 +51,7 @@ Each is `margins FOLDER COMMAND`. The planner is `--as NAME`, or else `$USER`.
 | `draft CHANGE` | Asks for room for a change, which may be `-` for standard input. A granted draft stays open until it's committed or dropped, even across a restart. |
 | `hold CHANGE` | The same, as a session that then waits for you to type `commit` or `drop`. If the session ends first, even by `kill -9` or a power cut, the draft is dropped. |
 | `commit NUMBER`, `drop NUMBER` | Closes your draft. It's safe to repeat either. |
+| `show NUMBER` | Prints anyone's open draft as a change that can be edited and given again: its removals and then its additions, each sorted by name. |
 | `status` | Shows the margins and the open drafts. |
 | `cargo` | Prints the committed cargo, in the form that `init` reads. |
 

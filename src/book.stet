@@ -190,14 +190,20 @@ pub spec fn Book.records(self, number: Int, planner: Name, outcome: Outcome) -> 
   }
 }
 
-pub type CloseError = unknown(Int) | belongs_to(Int, Name) | already(Int, Outcome)
+pub type DraftError = unknown(Int) | belongs_to(Int, Name) | already(Int, Outcome)
 
-pub fn CloseError.message(self) -> Text {
+pub fn DraftError.message(self) -> Text {
   match self {
     :unknown(number) => "there's no draft {number}"
     :belongs_to(number, planner) => "draft {number} belongs to {planner}"
     :already(number, outcome) => "draft {number} has already been {outcome.name}"
   }
+}
+
+pub fn Book.open_draft(self, number: Int) -> Draft {
+  if @plan.drafts.first_where(draft => draft.number == number) is some(draft) { return draft }
+  past = @closed.first_where(past => past.number == number) else fail DraftError.unknown(number)
+  fail DraftError.already(number, past.outcome)
 }
 
 // Asking again for the same outcome succeeds, so a planner who missed the answer can just retry.
@@ -233,10 +239,10 @@ pub fn Book.close(edit self, number: Int, planner: Name, outcome: Outcome) {
 
   session = @session_of(number)
   @plan.settle(number, planner, outcome) catch e {
-    if e is :belongs_to(owner) { fail CloseError.belongs_to(number, owner) }
-    past = @closed.first_where(past => past.number == number) else fail CloseError.unknown(number)
-    if past.planner != planner { fail CloseError.belongs_to(number, past.planner) }
-    if past.outcome != outcome { fail CloseError.already(number, past.outcome) }
+    if e is :belongs_to(owner) { fail DraftError.belongs_to(number, owner) }
+    past = @closed.first_where(past => past.number == number) else fail DraftError.unknown(number)
+    if past.planner != planner { fail DraftError.belongs_to(number, past.planner) }
+    if past.outcome != outcome { fail DraftError.already(number, past.outcome) }
     return
   }
 

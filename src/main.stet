@@ -2,7 +2,7 @@
 import cli
 import io
 import system
-import ./book { Book, CloseError, Closed, VoyageId }
+import ./book { Book, DraftError, Closed, VoyageId }
 import ./cargo { Container, Name }
 import ./folder { FolderError }
 import ./plan { Answer, Change, Outcome, Plan }
@@ -26,6 +26,7 @@ type Command =
   | hold(change: cli.File, Patience)          // the same, but drop the draft if this session ends
   | commit(number: Int)                       // make your draft part of the cargo
   | drop(number: Int)                         // abandon your draft
+  | show(number: Int)                         // print an open draft as a change, in CSV
   | status                                    // show each leg's margins, and the open drafts
   | cargo                                     // print the committed cargo as CSV
 
@@ -215,6 +216,10 @@ fn run(options: Options) -> Exit {
     }
     :commit(number) => close(place, planner_of(options), number, :committed)
     :drop(number) => close(place, planner_of(options), number, :dropped)
+    :show(number) => {
+      book = folder.read(place)
+      print(sheets.write_change(book.open_draft(number), book.ports))
+    }
     :status => print(report.status(folder.read(place)))
     :cargo => {
       book = folder.read(place)
@@ -235,7 +240,7 @@ fn main() -> u8 {
     return match failure {
       Stop(stop) => complain(stop.exit, stop.message)
       FolderError(e) => complain(:failed, "{options.folder.text()}: {e.message()}")
-      CloseError(e) => complain(:failed, e.message())
+      DraftError(e) => complain(:failed, e.message())
       io.Error(e) => complain(:failed, e.unquoted())
     }
   }

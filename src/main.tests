@@ -186,6 +186,24 @@ test "a draft is closed once, by its planner, who may safely ask again" with sce
   })
 }
 
+// What `show` prints for a draft with these rows.
+fn shown(rows: Str) -> CommandResult {
+  said("action,container,from,to,weight,forward,starboard\n{rows}")
+}
+
+test "show prints an open draft as a change, and says why it can't print another" with scenarios {
+  with_voyage(() => {
+    write_change("swap", "add,C,Oslo,Brest,9.500,1.50,0\nremove,B,,,,,")
+    expect run_command("v draft swap --as ann").exit_code == 0
+    expect run_command("v show 1") == shown("remove,B,,,,,\nadd,C,Oslo,Brest,9.5,1.5,0")
+    expect run_command("v show 2") == stopped(1, "there's no draft 2")
+
+    (word, outcome) = each(("commit", "committed"), ("drop", "dropped"))
+    expect run_command("v {word} 1 --as ann").exit_code == 0
+    expect run_command("v show 1") == stopped(1, "draft 1 has already been {outcome}")
+  })
+}
+
 // Each of these runs while ann's draft 1 would add C, which leaves 10 t on the first leg.
 table Move | arguments: Str {
   commit   | "v commit 1 --as ann"
@@ -437,10 +455,10 @@ test "a suspended status holds up nobody's commit" with scenarios {
 
 test "a command that only looks holds up nobody, and sees a plan that there really was"
     with scenarios {
-  look = each("v status", "v cargo")
+  look = each("v status", "v cargo", "v show 1")
   with_voyage(() => {
     ann = start_holding()
-    before = run_command(look).stdout
+    before = run_command(look)
     looker = start_suspended(look)
 
     // If the session commits and ends, the looker mustn't take it to have abandoned its draft.
@@ -455,8 +473,12 @@ test "a command that only looks holds up nobody, and sees a plan that there real
     }
 
     looker.signal(:cont)
-    expect looker.wait_for_exit(1s) == 0
-    expect looker.stdout() == before or looker.stdout() == run_command(look).stdout
+    exit_code = looker.wait_for_exit(1s) else panic("it has nothing to wait for")
+    seen = CommandResult { exit_code, stdout: looker.stdout(), stderr: looker.stderr() }
+    expect seen == before or seen == run_command(look)
+
+    // Only `show` can fail, and only once its draft is closed.
+    expect exit_code == 0 or (look == "v show 1" and ending != "stay")
   })
 }
 

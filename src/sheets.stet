@@ -2,7 +2,7 @@
 import csv
 import unicode
 import ./cargo { Amount, Container, Limit, Measure, Metres, Name, Tonnes }
-import ./plan { Change }
+import ./plan { Change, Draft }
 
 // The message gives the line that's at fault, if there's one.
 pub data BadSheet { message: Text }
@@ -150,20 +150,25 @@ pub fn read_cargo(text: Str, ports: [Name]) -> List<Container> {
   containers
 }
 
+fn by_name(containers: [Container]) -> List<Container> {
+  containers.sorted_by(container => container.id[..])
+}
+
+fn cells_of(container: Container, ports: [Name]) -> List<Text> {
+  [
+    container.id,
+    ports[container.load_port],
+    ports[container.discharge_port],
+    container.weight.text().without_trailing_zeros(),
+    container.forward.text().without_trailing_zeros(),
+    container.starboard.text().without_trailing_zeros(),
+  ]
+}
+
 pub fn write_cargo(containers: [Container], ports: [Name]) -> Text {
   var sheet = csv.Writer.for_programs(',', line_ending: :lf)
   sheet.write_header<ContainerRow>()
-  for container in containers.sorted_by(container => container.id[..]) {
-    sheet.write_row([
-      container.id,
-      ports[container.load_port],
-      ports[container.discharge_port],
-      container.weight.text().without_trailing_zeros(),
-      container.forward.text().without_trailing_zeros(),
-      container.starboard.text().without_trailing_zeros(),
-    ])
-  }
-
+  for container in by_name(containers) { sheet.write_row(cells_of(container, ports)) }
   sheet.take_text()
 }
 
@@ -198,4 +203,16 @@ pub fn read_change(text: Str, ports: [Name]) -> Change {
   }
 
   change
+}
+
+// Writes the change that this draft would make, in the form that `read_change` reads.
+pub fn write_change(draft: Draft, ports: [Name]) -> Text {
+  var sheet = csv.Writer.for_programs(',', line_ending: :lf)
+  sheet.write_row(csv.column_names<ActionRow>() + stowage_columns)
+  for container in by_name(draft.removes) {
+    sheet.write_row(["remove", container.id, "", "", "", "", ""])
+  }
+
+  for container in by_name(draft.adds) { sheet.write_row(["add"] + cells_of(container, ports)) }
+  sheet.take_text()
 }

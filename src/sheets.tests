@@ -174,6 +174,36 @@ test "cargo reads back as it was written" (
   }
 }
 
+test "a draft is written with its removals first, and each group in order" {
+  (a, b, c) = (crate, Container { ..crate, id: "B, \"2\"" }, Container { ..crate, id: "C" })
+  expect write_change(Draft { number: 1, planner: "ann", removes: [c, b], adds: [b, a] }, ports)
+    == change_header + """
+      remove,"B, ""2""\",,,,,
+      remove,C,,,,,
+      add,A,Le Havre,Cadiz,2.5,-10,0.25
+      add,"B, ""2""\",Le Havre,Cadiz,2.5,-10,0.25
+
+      """
+}
+
+test "a draft reads back as the change that it was granted for" (
+  removed: Name,
+  name: Name,
+  weight: Tonnes,
+  forward: Metres,
+  starboard: Metres,
+) {
+  added = name + each("", "\u{200b}")
+  adds = [Container { ..crate, id: added, weight, forward, starboard }]
+  draft = Draft { number: 1, planner: "ann", removes: [Container { ..crate, id: removed }], adds }
+  sheet = write_change(draft, ports)
+  if added.chars.any(c => (c.is_space() and c != ' ') or unicode.is_default_ignorable(c)) {
+    expect read_change(sheet, ports) fails BadSheet { .. }
+  } else {
+    expect read_change(sheet, ports) == Change { removes: Set.of([removed]), adds }
+  }
+}
+
 test "a damaged change is read or reported, without a panic" (position: u16, new_byte: u8?) {
   var input = copy (change_header + "add,A,Oslo,Cadiz,2.5,-10,0.25\nremove,\"B\",,,,,\n").bytes
   at = Int(position) % input.size
