@@ -2,7 +2,7 @@
 // It makes every mix of the open drafts, and weighs what's then aboard.
 import random
 import ./cargo { Amount, Container, Limit, Measure, Metres, Name, Tonnes }
-import ./plan { Change, Forecast, Obstacle, Outcome, Plan, Range }
+import ./plan { Answer, Blocker, Change, Forecast, Obstacle, Outcome, Plan, Range }
 
 const ids: List<Name> = ["A", "B", "C", "D", "E", "F", "G", "H", "I", "J"]
 const legs = 2
@@ -11,7 +11,13 @@ const most_drafts = 5
 // A total of whole tonnes or tonne-metres, and the range that it has to stay in.
 data Gauge { leg: Size, measure: Measure, min: Int, max: Int }
 data Open { number: Int, change: Change }
-data Model { gauges: List<Gauge>, aboard: List<Container> = [], open: List<Open> = [] }
+
+data Model {
+  gauges: List<Gauge>,
+  aboard: List<Container> = [],
+  open: List<Open> = [],
+  granted: Int = 0,
+}
 
 fn weigh(aboard: [Container], gauge: Gauge) -> Int {
   on_leg = aboard.filter(it => it.load_port <= gauge.leg and gauge.leg + 1 <= it.discharge_port)
@@ -152,14 +158,12 @@ fn Model.always_meets(self, change: Change, obstacle: Obstacle) -> Bool {
   }
 }
 
-fn check_proposal(edit plan: Plan, edit model: Model, edit rng: random.Rng) {
-  change = random_change(edit rng)
+fn check_answer(model: Model, change: Change, answer: Answer) {
   mixes = model.mixes()
-  match plan.propose("ann", change) {
-    :granted(number) => {
+  match answer {
+    :granted(_) => {
       expect mixes.all(aboard => model.accepts(aboard, change))
       expect model.awaited(change).is_empty()
-      model.open.push(Open { number, change })
     }
     :refused(obstacles) => {
       expect not obstacles.is_empty()
@@ -172,14 +176,48 @@ fn check_proposal(edit plan: Plan, edit model: Model, edit rng: random.Rng) {
       expect not model.is_hopeless(change)
       expect not blockers.is_empty()
       expect blockers.map(blocker => blocker.number) == model.awaited(change)
-
-      var later = copy plan
-      for blocker in blockers {
-        later.settle(blocker.number, "ann", random_outcome(edit rng))
-      }
-
-      expect later.propose("ann", change) is not :wait(_, _)
     }
+  }
+}
+
+// Returns the plan as it might be once the drafts that a wait named are settled.
+fn after_wait(take plan: Plan, blockers: [Blocker], edit rng: random.Rng) -> Plan {
+  for blocker in blockers { plan.settle(blocker.number, "ann", random_outcome(edit rng)) }
+  plan
+}
+
+fn check_proposal(edit plan: Plan, edit model: Model, edit rng: random.Rng) {
+  change = random_change(edit rng)
+  answer = plan.propose("ann", change)
+  check_answer(model, change, answer)
+  if answer is :granted(number) {
+    model.granted += 1
+    expect number == model.granted
+    model.open.push(Open { number, change })
+  } else if answer is :wait(_, blockers) {
+    var later = after_wait(plan, blockers, edit rng)
+    expect later.propose("ann", change) is not :wait(_, _)
+  }
+}
+
+// An amendment is judged as a new change would be if that one draft weren't open.
+fn check_amendment(edit plan: Plan, edit model: Model, edit rng: random.Rng) {
+  at = rng.below(model.open.size)
+  number = model.open[at].number
+  var change = random_change(edit rng)
+  if rng.below(2) == 0 { change.removes.add_all(model.open[at].change.removes) }
+  if rng.below(2) == 0 { change.adds.extend(model.open[at].change.adds) }
+
+  answer = plan.amend(at, change)
+  others = model.open.filter(draft => draft.number != number)
+  check_answer(Model { ..model, open: others }, change, answer)
+  if answer is :granted(amended) {
+    expect amended == number
+    model.open[at].change = change
+  } else if answer is :wait(_, blockers) {
+    var later = after_wait(plan, blockers, edit rng)
+    place = later.drafts.find_where(draft => draft.number == number) else panic("it's still open")
+    expect later.amend(place, change) is not :wait(_, _)
   }
 }
 
@@ -187,16 +225,19 @@ test "the plan agrees with a model that tries every mix" (seed: u64) {
   var rng = random.new(seed)
   var model = Model { gauges: random_gauges(edit rng) }
   var plan = Plan.new(model.gauges.map(limit_of), [])
-  for _ in 0..40 {
+  for _ in 0..60 {
     if model.open.size == most_drafts or (not model.open.is_empty() and rng.below(5) == 0) {
       draft = model.open.remove(rng.below(model.open.size))
       outcome = random_outcome(edit rng)
       plan.settle(draft.number, "ann", outcome)
       if outcome is :committed { model.aboard = changed(model.aboard, draft.change) }
+    } else if not model.open.is_empty() and rng.below(3) == 0 {
+      check_amendment(edit plan, edit model, edit rng)
     } else {
       check_proposal(edit plan, edit model, edit rng)
     }
 
+    expect plan.drafts.map(draft => draft.number) == model.open.map(draft => draft.number)
     expect by_id(plan.aboard()) == by_id(model.aboard)
     expect model.mixes().all(aboard => model.gauges.all(gauge => allows(gauge, aboard)))
   }

@@ -1,12 +1,21 @@
 // The load plan: its cargo, its open drafts, and the best and worst totals that they could produce.
-part admission, answers, forecasts, ids, mixes, waits
+part admission, amendments, answers, forecasts, ids, mixes, waits
 
 import json { Json }
 import ./cargo { Container, Limit, Name, Total, load_of, total }
 
 // A change that has been granted. It takes charge of the containers that it would remove, so
 // nothing else can remove them, and exactly one of its two lists ends up aboard.
-pub data Draft { number: Int, planner: Name, removes: List<Container>, adds: List<Container> }
+pub data Draft {
+  number: Int,
+  planner: Name,
+  removes: List<Container>,
+  adds: List<Container>,
+
+  // This counts its amendments, so that even one which changes nothing else can be noticed. It's
+  // none until the first, because earlier builds reject a plan that has it.
+  revision: Size? = none,
+}
 
 pub Draft is Json
 

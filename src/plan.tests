@@ -116,3 +116,46 @@ test "a container has to be aboard to be removed, and ashore to be added" {
   expect answer_to(Change { adds: [crate("E", 1), crate("E", 2)] })
     == :refused([:already_aboard("E")])
 }
+
+test "an amendment may use its draft's room and containers, and keeps its place" {
+  var plan = busy_plan()
+  expect plan.amend(0, Change { ..removing("B"), adds: [crate("C", 35)] }) == :granted(1)
+  expect plan.drafts == [
+    Draft { ..busy_plan().drafts[0], adds: [crate("C", 35)], revision: 1 },
+    busy_plan().drafts[1],
+  ]
+
+  expect plan.propose("cy", removing("A")) == :granted(3)
+}
+
+test "an old removal counts only if it's listed again" {
+  var plan = busy_plan()
+  expect plan.amend(0, adding(crate("C", 30.001))) is :refused([:outside_limit(_)])
+  expect plan.amend(0, adding(crate("B", 1))) == :refused([:already_aboard("B")])
+  expect plan.amend(0, removing("C")) == :refused([:not_aboard("C")])
+  expect plan == busy_plan()
+
+  expect plan.amend(0, adding(crate("C", 5))) == :granted(1)
+  plan.settle(1, "ann", :committed)
+  expect plan.aboard().map(container => container.id) == ["A", "B", "C"]
+}
+
+test "an amendment waits for other drafts, and never for its own" {
+  var plan = busy_plan()
+  expect plan.amend(1, adding(crate("D", 30.001))) is :wait(_, [Blocker { number: 1, .. }])
+  expect plan.amend(1, removing("B")) is :wait(_, [Blocker { number: 1, .. }])
+  expect plan == busy_plan()
+}
+
+test "what an amended draft no longer needs is free at once" {
+  var plan = busy_plan()
+  expect plan.amend(0, adding(crate("E", 1))) == :granted(1)
+  expect plan.amend(1, adding(crate("D", 1))) == :granted(2)
+  expect plan.propose("cy", Change { ..removing("B"), adds: [crate("C", 58)] }) == :granted(3)
+}
+
+test "room from a removal that an amendment adds isn't lent" {
+  var plan = busy_plan()
+  expect plan.amend(1, removing("A")) == :granted(2)
+  expect plan.propose("cy", adding(crate("E", 30.001))) is :wait(_, _)
+}
