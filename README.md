@@ -50,12 +50,14 @@ Each is `margins FOLDER COMMAND`. The planner is `--as NAME`, or else `$USER`.
 | `init LIMITS [CARGO]` | Starts a voyage, with any cargo that it already has. |
 | `draft CHANGE` | Asks for room for a change, which may be `-` for standard input. A granted draft stays open until it's committed or dropped, even across a restart. |
 | `hold CHANGE` | The same, as a session that then waits for you to type `commit` or `drop`. If the session ends first, even by `kill -9` or a power cut, the draft is dropped. |
+| `amend NUMBER CHANGE` | Replaces your open draft's whole change, which may be `-`. It's judged as if that draft weren't open, and unless it's granted, the draft keeps its old change and its room. |
 | `commit NUMBER`, `drop NUMBER` | Closes your draft. It's safe to repeat either. |
 | `show NUMBER` | Prints anyone's open draft as a change that can be edited and given again: its removals and then its additions, each sorted by name. |
 | `status` | Shows the margins and the open drafts. |
 | `cargo` | Prints the committed cargo, in the form that `init` reads. |
 
-With `--wait 10m`, `draft` and `hold` ask again each time the folder changes, for up to that long.
+With `--wait 10m`, `draft`, `hold` and `amend` ask again each time the folder changes, for up to that
+long. An amendment fails if its draft is closed, or is amended by another command, in the meantime.
 
 The exit code is 0 for granted or done, 3 for refused, 4 for wait, 2 for a mistake in the command
 line or a CSV file, and 1 for any other failure.

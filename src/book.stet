@@ -190,20 +190,32 @@ pub spec fn Book.records(self, number: Int, planner: Name, outcome: Outcome) -> 
   }
 }
 
-pub type DraftError = unknown(Int) | belongs_to(Int, Name) | already(Int, Outcome)
+pub type DraftError = unknown(Int) | belongs_to(Int, Name) | already(Int, Outcome) | amended(Int)
 
 pub fn DraftError.message(self) -> Text {
   match self {
     :unknown(number) => "there's no draft {number}"
     :belongs_to(number, planner) => "draft {number} belongs to {planner}"
     :already(number, outcome) => "draft {number} has already been {outcome.name}"
+    :amended(number) => "draft {number} was amended by another command while this one ran"
   }
 }
 
-pub fn Book.open_draft(self, number: Int) -> Draft {
-  if @plan.drafts.first_where(draft => draft.number == number) is some(draft) { return draft }
+fn Book.position_of(self, number: Int) -> Int {
+  if @plan.drafts.find_where(draft => draft.number == number) is some(at) { return at }
   past = @closed.first_where(past => past.number == number) else fail DraftError.unknown(number)
   fail DraftError.already(number, past.outcome)
+}
+
+pub fn Book.open_draft(self, number: Int) -> Draft { @plan.drafts[@position_of(number)] }
+
+// Takes the draft as it was when the amendment began, and fails unless it's still just the same.
+pub fn Book.amend(edit self, draft: Draft, change: Change) -> Answer {
+  require are_on_route(change.adds, @ports)
+
+  at = @position_of(draft.number)
+  if @plan.drafts[at] != draft { fail DraftError.amended(draft.number) }
+  @plan.amend(at, change)
 }
 
 // Asking again for the same outcome succeeds, so a planner who missed the answer can just retry.

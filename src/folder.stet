@@ -75,7 +75,8 @@ fn lock(folder: Path) -> io.Lock {
   io.lock("{folder}/") catch io.Error { reason: :missing, .. } { fail FolderError.no_voyage }
 }
 
-fn load(folder: Path) -> Book {
+// Returns the book as it was saved, with any drafts whose sessions have ended since.
+pub fn load(folder: Path) -> Book {
   contents = io.read(plan_file(folder)) catch io.Error { reason: :missing, .. } {
     fail FolderError.no_voyage
   }

@@ -5,7 +5,7 @@ import system
 import ./book { Book, DraftError, Closed, VoyageId }
 import ./cargo { Container, Name }
 import ./folder { FolderError }
-import ./plan { Answer, Change, Outcome, Plan }
+import ./plan { Answer, Change, Draft, Outcome, Plan }
 import ./report
 import ./sessions { SessionId }
 import ./sheets { BadSheet }
@@ -22,13 +22,14 @@ data Options {
 
 type Command =
   | init(limits: cli.File, cargo: cli.File?)  // start a voyage, with any cargo that it already has
-  | draft(change: cli.FileOrDash, Patience)   // ask for room for a change
-  | hold(change: cli.File, Patience)          // the same, but drop the draft if this session ends
-  | commit(number: Int)                       // make your draft part of the cargo
-  | drop(number: Int)                         // abandon your draft
-  | show(number: Int)                         // print an open draft as a change, in CSV
-  | status                                    // show each leg's margins, and the open drafts
-  | cargo                                     // print the committed cargo as CSV
+  | draft(change: cli.FileOrDash, Patience)  // ask for room for a change
+  | hold(change: cli.File, Patience)  // the same, but drop the draft if this session ends
+  | amend(number: Int, change: cli.FileOrDash, Patience)  // replace your draft's whole change
+  | commit(number: Int)  // make your draft part of the cargo
+  | drop(number: Int)  // abandon your draft
+  | show(number: Int)  // print an open draft as a change, in CSV
+  | status  // show each leg's margins, and the open drafts
+  | cargo  // print the committed cargo as CSV
 
 data Patience {
   wait: Duration = 0s,  // how long to wait for other drafts, such as 10m
@@ -151,6 +152,35 @@ fn propose(place: Path, request: Request, wait: Duration, session: SessionId?) -
   answer
 }
 
+// An amendment is meant for one draft, as that was when the amendment began.
+data Amendment { draft: Draft, change: Change, voyage: VoyageId, ports: List<Name> }
+
+fn read_amendment(place: Path, planner: Name, number: Int, name: Str, file: Path?) -> Amendment {
+  // This comes before all that may be slow, or it could take a newer amendment for the old change.
+  // That includes `folder.read`, which may start again.
+  book = folder.load(place)
+  draft = book.open_draft(number)
+  if draft.planner != planner { fail DraftError.belongs_to(number, draft.planner) }
+
+  // A draft whose session has ended is reported without waiting for the input.
+  if book.session_of(number) is not none { _ = folder.read(place).open_draft(number) }
+
+  change = read_sheet(name, file, text => sheets.read_change(text, book.ports))
+  Amendment { draft, change, voyage: book.voyage, ports: book.ports }
+}
+
+fn amend(place: Path, request: Amendment, wait: Duration) -> Answer {
+  answer = keep_asking(place, wait, request.ports, () => folder.update(place, (edit book) => {
+    if book.voyage != request.voyage or book.ports != request.ports { fail FolderError.replaced }
+
+    // allow(slow-guard): one pass over the change is little beside saving the plan.
+    book.amend(request.draft, request.change)
+  }))
+
+  Console.print(report.amendment_text(answer, request.ports))
+  answer
+}
+
 fn close(place: Path, planner: Name, number: Int, outcome: Outcome, session: SessionId? = none) {
   claim before Console.print(_) { folder.update returned _ }
 
@@ -213,6 +243,10 @@ fn run(options: Options) -> Exit {
     :hold(file, patience) => {
       request = read_request(place, planner_of(options), file.text(), file.path())
       return hold(place, request, patience.wait)
+    }
+    :amend(number, file, patience) => {
+      request = read_amendment(place, planner_of(options), number, file.text(), file.path())
+      return exit_for(amend(place, request, patience.wait))
     }
     :commit(number) => close(place, planner_of(options), number, :committed)
     :drop(number) => close(place, planner_of(options), number, :dropped)

@@ -527,6 +527,91 @@ test "a change never reaches a voyage that was started after it was asked for" w
   })
 }
 
+test "an amended draft keeps its number and its place, and commits just its new change"
+    with scenarios {
+  with_open_draft(() => {
+    expect run_command("v draft remove-b --as bob") == said("Granted as draft 2.")
+    expect run_command("USER=ann v amend 1 add-d") == said("Draft 1 is amended.")
+    expect run_command("v status").stdout.ends_with(
+      "\nDraft 1 (ann)\n  add D, 25 t, Oslo to Brest\n\nDraft 2 (bob)\n  remove B, 30 t, Oslo to Brest\n"
+    )
+
+    expect run_command("v commit 1 --as ann") == said("Draft 1 is committed.")
+    expect run_command("v cargo").stdout == cargo_sheet + "D,Oslo,Brest,25,0,0\n"
+    expect run_command("v draft - --as bob", input: "action,container\nremove,D")
+      == said("Granted as draft 3.")
+  })
+}
+
+test "an amendment that isn't granted gets draft's answer, and changes nothing" with scenarios {
+  (rows, exit_code) = each(
+    ("add,D,Oslo,Brest,61,0,0", 3),
+    ("remove,C,,,,,", 3),
+    ("add,C,Oslo,Brest,31,0,0", 4),
+    ("remove,B,,,,,", 4),
+    ("add,C,Oslo,Rome,1,0,0", 2),
+    ("", 2),
+  )
+
+  with_open_draft(() => {
+    expect run_command("v draft remove-b --as bob").exit_code == 0
+    write_change("change", rows)
+    before = read_file("v/plan.json")
+    answer = run_command("v amend 1 change --as ann")
+    expect answer.exit_code == exit_code and read_file("v/plan.json") == before
+    expect run_command("v drop 1 --as ann").exit_code == 0
+    expect run_command("v draft change --as ann") == answer
+  })
+}
+
+test "an unknown, closed or colleague's draft is reported without waiting" with scenarios {
+  (number, message) = each(
+    (1, "draft 1 has already been dropped"),
+    (2, "draft 2 has already been committed"),
+    (3, "draft 3 belongs to bob"),
+    (4, "there's no draft 4"),
+  )
+
+  with_voyage(() => {
+    session = start_holding()
+    expect run_command("v draft remove-b --as ann").exit_code == 0
+    expect run_command("v commit 2 --as ann").exit_code == 0
+    expect run_command("v draft add-d --as bob").exit_code == 0
+    session.signal(:kill)
+
+    ann = start_command("v amend {number} - --as ann --wait 1h")
+    expect ann.wait_for_exit(1s) == 1 and ann.stdout() == ""
+    expect ann.stderr() == "margins: {message}\n"
+  })
+}
+
+test "a waiting colleague gets just the room that an amendment gives up" with scenarios {
+  with_open_draft(() => {
+    bob = start_command("v draft add-d --as bob --wait 1h")
+    expect bob.wait_for_exit(5s) is none
+    write_change("lighter", "add,C,Oslo,Cadiz,5.001,0,0")
+    expect run_command("v amend 1 lighter --as ann") == said("Draft 1 is amended.")
+    expect bob.wait_for_exit(5s) is none
+
+    write_change("lighter", "add,C,Oslo,Cadiz,5,0,0")
+    expect run_command("v amend 1 lighter --as ann") == said("Draft 1 is amended.")
+    expect bob.wait_for_exit(100ms) == 0 and bob.stdout() == "Granted as draft 2.\n"
+  })
+}
+
+test "whatever fails, an amendment is made whole or not at all" with scenarios {
+  with_open_draft(() => {
+    write_change("swap", "remove,B,,,,,\nadd,D,Oslo,Brest,60,0,0")
+    check_all_or_nothing("v amend 1 swap --as ann", reads: ["v status", "v show 1", "v cargo"])
+  })
+}
+
+test "an amendment and another command at once act as if one went after the other" with scenarios {
+  (amendment, other) = ("v amend 1 add-d --as ann", each(Move.all).arguments)
+  (first, second) = if each(false, true) { (amendment, other) } else { (other, amendment) }
+  with_open_draft(() => check_concurrent(first, second, reads: ["v status"]))
+}
+
 // These all travel on the first leg, which takes 100 t. At the start, none is aboard.
 table Crate | tonnes: Int {
   coal      | 60

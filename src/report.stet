@@ -120,3 +120,7 @@ pub fn answer_text(answer: Answer, ports: [Name]) -> Text {
     }
   }
 }
+
+pub fn amendment_text(answer: Answer, ports: [Name]) -> Text {
+  if answer is :granted(number) { "Draft {number} is amended." } else { answer_text(answer, ports) }
+}
