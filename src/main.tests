@@ -612,6 +612,137 @@ test "an amendment and another command at once act as if one went after the othe
   with_open_draft(() => check_concurrent(first, second, reads: ["v status"]))
 }
 
+// Ann's draft 1 would add C, and bob's draft 2 would remove B. The change in more-c has to wait for
+// bob's.
+fn with_two_drafts(scene: fn()) {
+  with_open_draft(() => {
+    expect run_command("v draft remove-b --as bob") == said("Granted as draft 2.")
+    write_change("more-c", "add,C,Oslo,Cadiz,35,0,0")
+    scene()
+  })
+}
+
+const overtaken = "margins: draft 1 was amended by another command while this one ran\n"
+
+test "a waiting amendment keeps the old room, reserves no more, and is answered at once"
+    with scenarios {
+  (word, exit_code, verdict) = each(("commit", 0, "Draft 1 is amended."), ("drop", 3, "Refused."))
+  with_two_drafts(() => {
+    ann = start_command("v amend 1 more-c --as ann --wait 1h")
+    expect ann.wait_for_exit(5s) is none and ann.stderr().starts_with("Wait for draft 2.\n")
+    expect run_command("v draft add-e --as cy") == said("Granted as draft 3.")
+    expect run_command("v draft add-f --as cy").exit_code == 4
+
+    // Another draft's amendment is no reason to give up.
+    expect run_command("v amend 3 add-f --as cy") == said("Draft 3 is amended.")
+    expect run_command("v {word} 2 --as bob").exit_code == 0
+    expect ann.wait_for_exit(100ms) == exit_code and ann.stdout().lines()[0] == verdict
+  })
+}
+
+test "a waiting amendment fails as soon as its draft is closed or amended" with scenarios {
+  (command, message) = each(
+    ("commit 1", "margins: draft 1 has already been committed\n"),
+    ("drop 1", "margins: draft 1 has already been dropped\n"),
+    ("amend 1 add-e", overtaken),
+    ("amend 1 add-c", overtaken),
+  )
+
+  with_two_drafts(() => {
+    ann = start_command("v amend 1 more-c --as ann --wait 1h")
+    expect ann.wait_for_exit(5s) is none
+    expect run_command("v {command} --as ann").exit_code == 0
+    before = read_file("v/plan.json")
+    expect ann.wait_for_exit(100ms) == 1 and ann.stdout() == "" and ann.stderr().ends_with(message)
+    expect read_file("v/plan.json") == before
+  })
+}
+
+test "an older amendment never overwrites a newer one, wherever it was held up" with scenarios {
+  with_two_drafts(() => {
+    if each(false, true) {
+      expect run_command("v amend 1 add-c --as ann").exit_code == 0
+    }
+
+    older = start_command("v amend 1 {each("-", "more-c")} --as ann --wait 1h")
+    expect older.wait_for_exit(5s) is none
+    older.signal(:stop)
+
+    // The draft is back to its old change, and the older amendment would now fit.
+    for command in ["amend 1 add-e --as ann", "amend 1 add-c --as ann", "commit 2 --as bob"] {
+      expect run_command("v {command}").exit_code == 0
+    }
+
+    older.signal(:cont)
+    older.type_text(read_file("more-c") else panic("with_two_drafts writes it"))
+    older.close_input()
+    expect older.wait_for_exit(5s) == 1 and older.stderr().ends_with(overtaken)
+    expect run_command("v show 1") == shown("add,C,Oslo,Cadiz,20,0,0")
+  })
+}
+
+test "an amendment begins with its first look at the plan" with scenarios {
+  with_voyage(() => {
+    _ = start_holding()
+
+    // A session that has ended makes a reader look again, if the plan has changed.
+    bob = start_command("v hold remove-b --as bob")
+    expect becomes_true(1s, () => bob.stdout() == "Granted as draft 2.\n")
+    bob.signal(:kill)
+
+    older = start_suspended("v amend 1 add-d --as ann")
+    expect run_command("v amend 1 add-c --as ann") == said("Draft 1 is amended.")
+    older.signal(:cont)
+    expect older.wait_for_exit(1s) == 1 and older.stderr() == overtaken
+  })
+}
+
+test "of two amendments of a draft at once, the one that's overtaken says so" with scenarios {
+  with_open_draft(
+    () => check_concurrent(
+      "v amend 1 add-d --as ann",
+      "v amend 1 add-e --as ann",
+      reads: ["v status"],
+      busy: ["amended by another command"],
+    )
+  )
+}
+
+test "two amendments wait for each other until their time is up" with scenarios {
+  with_two_drafts(() => {
+    before = read_file("v/plan.json")
+    ann = start_command("v amend 1 remove-b --as ann --wait 9s")
+    bob = start_command("v amend 2 add-c --as bob --wait 9s")
+    expect ann.wait_for_exit(8s) is none and bob.wait_for_exit(1ms) is none
+    expect ann.wait_for_exit(2s) == 4 and bob.wait_for_exit(1s) == 4
+    expect read_file("v/plan.json") == before
+  })
+}
+
+test "an amendment never reaches another draft that has its number" with scenarios {
+  change = each("-", "more-c")
+  with_two_drafts(() => {
+    ann = start_command("v amend 1 {change} --as ann --wait 1h")
+    expect ann.wait_for_exit(5s) is none
+
+    // A new voyage has a draft that's just the same, and a restored one has a different draft.
+    expect run_command("w init limits.csv cargo.csv").exit_code == 0
+    expect run_command("w draft add-c --as ann").exit_code == 0
+    saved = read_file("v/plan.json") else panic("init saves the plan")
+    restarted = read_file("w/plan.json") else panic("init saves the plan")
+    (plan, message) = each(
+      (restarted, "margins: v: the voyage was replaced while this command ran\n"),
+      (saved.replace(`"C"`, `"G"`), overtaken),
+    )
+
+    write_file("v/plan.json", plan)
+    ann.type_text(read_file("more-c") else panic("with_two_drafts writes it"))
+    ann.close_input()
+    expect ann.wait_for_exit(5s) == 1 and ann.stdout() == "" and ann.stderr().ends_with(message)
+    expect read_file("v/plan.json") == plan
+  })
+}
+
 // These all travel on the first leg, which takes 100 t. At the start, none is aboard.
 table Crate | tonnes: Int {
   coal      | 60
