@@ -49,7 +49,7 @@ Each is `margins FOLDER COMMAND`. The planner is `--as NAME`, or else `$USER`.
 |-|-|
 | `init LIMITS [CARGO]` | Starts a voyage, with any cargo that it already has. |
 | `draft CHANGE` | Asks for room for a change, which may be `-` for standard input. A granted draft stays open until it's committed or dropped, even across a restart. |
-| `hold CHANGE` | The same, as a session that then waits for you to type `commit` or `drop`. If the session ends first, even by `kill -9` or a power cut, the draft is dropped. |
+| `hold CHANGE` | The same, as a session that then waits for you to type `commit` or `drop`. If the session ends first, even by `kill -9` or a power cut, the draft is dropped. Until then, you can type `amend FILE`, where the rest of the line is the file's name, or amend the draft from another terminal. |
 | `amend NUMBER CHANGE` | Replaces your open draft's whole change, which may be `-`. It's judged as if that draft weren't open, and unless it's granted, the draft keeps its old change and its room. |
 | `commit NUMBER`, `drop NUMBER` | Closes your draft. It's safe to repeat either. |
 | `show NUMBER` | Prints anyone's open draft as a change that can be edited and given again: its removals and then its additions, each sorted by name. |

@@ -152,13 +152,26 @@ fn propose(place: Path, request: Request, wait: Duration, session: SessionId?) -
   answer
 }
 
+// A draft's number is used again if the plan is replaced, so a session checks that it's its own.
+fn check_session(book: Book, number: Int, session: SessionId?) {
+  if session is not none and book.session_of(number) != session { fail FolderError.replaced }
+}
+
 // An amendment is meant for one draft, as that was when the amendment began.
 data Amendment { draft: Draft, change: Change, voyage: VoyageId, ports: List<Name> }
 
-fn read_amendment(place: Path, planner: Name, number: Int, name: Str, file: Path?) -> Amendment {
+fn read_amendment(
+  place: Path,
+  planner: Name,
+  number: Int,
+  name: Str,
+  file: Path?,
+  session: SessionId? = none,
+) -> Amendment {
   // This comes before all that may be slow, or it could take a newer amendment for the old change.
   // That includes `folder.read`, which may start again.
   book = folder.load(place)
+  check_session(book, number, session)
   draft = book.open_draft(number)
   if draft.planner != planner { fail DraftError.belongs_to(number, draft.planner) }
 
@@ -169,9 +182,10 @@ fn read_amendment(place: Path, planner: Name, number: Int, name: Str, file: Path
   Amendment { draft, change, voyage: book.voyage, ports: book.ports }
 }
 
-fn amend(place: Path, request: Amendment, wait: Duration) -> Answer {
+fn amend(place: Path, request: Amendment, wait: Duration, session: SessionId? = none) -> Answer {
   answer = keep_asking(place, wait, request.ports, () => folder.update(place, (edit book) => {
     if book.voyage != request.voyage or book.ports != request.ports { fail FolderError.replaced }
+    check_session(book, request.draft.number, session)
 
     // allow(slow-guard): one pass over the change is little beside saving the plan.
     book.amend(request.draft, request.change)
@@ -192,23 +206,48 @@ fn close(place: Path, planner: Name, number: Int, outcome: Outcome, session: Ses
       book.closed.has(Closed { number, planner, outcome, session })
     }
 
-    if session is not none and book.session_of(number) != session { fail FolderError.replaced }
+    check_session(book, number, session)
     book.close(number, planner, outcome)
   })
 
   Console.print("Draft {number} is {outcome.name}.")
 }
 
-// Returns none if the input ends first.
-fn ask_outcome() -> Outcome? {
-  loop {
-    io.print_error("Type commit or drop.")
-    line = try io.read_stdin_line(system.no_limit)
-    match line.utf8_lossy().trim() {
-      "commit" => return :committed
-      "drop" => return :dropped
-      else => {}
+type Reply = close(Outcome) | amend(file: Text)
+
+fn parse_reply(line: Str) -> Reply? {
+  match line.trim() {
+    "commit" => :close(:committed)
+    "drop" => :close(:dropped)
+    words => {
+      rest = try words.strip_prefix("amend")
+      if (try rest.get(0)).is_space() { :amend(rest.trim()) } else { none }
     }
+  }
+}
+
+// Returns none if the input ends first.
+fn ask_planner() -> Reply? {
+  loop {
+    io.print_error("Type commit, drop or amend FILE.")
+    line = try io.read_stdin_line(system.no_limit)
+    if parse_reply(line.utf8_lossy()) is some(reply) { return reply }
+  }
+}
+
+// Exiting would drop the draft, so this fails only if the session has already lost it.
+fn amend_held(place: Path, planner: Name, number: Int, name: Str, session: SessionId) {
+  {
+    // The planner typed this name, so it may be any file, as it could on the command line.
+    request = read_amendment(place, planner, number, name, system.any_path(name), session)
+    _ = amend(place, request, wait: 0s, session)
+  } catch failure {
+    _ = complain(:failed, match failure {
+      Stop(stop) => stop.message
+      io.Error(e) => e.unquoted()
+      DraftError(e) => if e is :amended(_) { e.message() } else { fail e }
+      FolderError(e) => if e is :damaged(_) { e.message() } else { fail e }
+    })
   }
 }
 
@@ -216,14 +255,19 @@ fn hold(place: Path, request: Request, wait: Duration) -> Exit {
   session = sessions.begin(place)
   answer = propose(place, request, wait, session.id)
   :granted(number) = answer else return exit_for(answer)
-  while ask_outcome() is some(outcome) {
-    close(place, request.planner, number, outcome, session.id) catch io.Error(e) {
-      // Exiting would drop the draft, so keep it while the planner sees to the disk.
-      _ = complain(:failed, e.unquoted())
-      continue
-    }
+  while ask_planner() is some(reply) {
+    match reply {
+      :amend(file) => amend_held(place, request.planner, number, file, session.id)
+      :close(outcome) => {
+        close(place, request.planner, number, outcome, session.id) catch io.Error(e) {
+          // Exiting would drop the draft, so keep it while the planner sees to the disk.
+          _ = complain(:failed, e.unquoted())
+          continue
+        }
 
-    return :done
+        return :done
+      }
+    }
   }
 
   close(place, request.planner, number, :dropped, session.id)

@@ -396,7 +396,7 @@ test "a session whose input ends drops its draft" with scenarios {
     expect run_command("v hold add-c --as ann") == CommandResult {
       exit_code: 1,
       stdout: "Granted as draft 1.\nDraft 1 is dropped.\n",
-      stderr: "Type commit or drop.\nmargins: the input ended without a decision\n",
+      stderr: "Type commit, drop or amend FILE.\nmargins: the input ended without a decision\n",
     }
   })
 }
@@ -740,6 +740,143 @@ test "an amendment never reaches another draft that has its number" with scenari
     ann.close_input()
     expect ann.wait_for_exit(5s) == 1 and ann.stdout() == "" and ann.stderr().ends_with(message)
     expect read_file("v/plan.json") == plan
+  })
+}
+
+test parse_reply {
+  " commit\r"                  => :close(:committed)
+  "drop"                       => :close(:dropped)
+  "  amend \t more  salt.csv " => :amend("more  salt.csv")
+  "amend\tcommit"              => :amend("commit")
+  "amend "                     => none
+  "amended.csv"                => none
+  "drop 1"                     => none
+}
+
+test "a session commits its latest change, or else drops the whole draft" with scenarios {
+  with_voyage(() => {
+    ann = start_holding()
+    write_change("-", "add,E,Oslo,Brest,1,0,0")
+    ann.type_text("amend -\n")
+    expect ann.wait_for_exit(1s) is none and ann.stdout().ends_with("Draft 1 is amended.\n")
+    expect run_command("v show 1") == shown("add,E,Oslo,Brest,1,0,0")
+
+    expect run_command("v amend 1 add-d --as ann") == said("Draft 1 is amended.")
+    expect run_command("v status").stdout.contains("Draft 1 (ann), held by a running session")
+    if each(false, true) {
+      ann.type_text("amend remove-b\n")
+      expect ann.wait_for_exit(1s) is none
+      expect run_command("v show 1") == shown("remove,B,,,,,")
+      ann.signal(:kill)
+      expect run_command("v cargo").stdout == cargo_sheet
+    } else {
+      ann.type_text("commit\n")
+      expect ann.wait_for_exit(1s) == 0
+      expect run_command("v cargo").stdout == cargo_sheet + "D,Oslo,Brest,25,0,0\n"
+    }
+
+    expect run_command("v status").stdout.ends_with("No drafts are open.\n")
+  })
+}
+
+test "a session goes on with its old change after an amendment that isn't granted" with scenarios {
+  (file, words) = each(
+    ("heavy", "Refused.\n"),
+    ("remove-b", "Wait for draft 2.\n"),
+    ("missing", "margins: missing: no such file or folder\n"),
+    ("limits.csv", "margins: limits.csv: the first line has to name the columns"),
+    ("v/sessions", "margins: v/sessions: the first line has to name the columns"),
+    ("v", "margins: v: "),
+    ("a\u{0}b", "margins: "),
+  )
+
+  with_voyage(() => {
+    ann = start_holding()
+    expect run_command("v draft remove-b --as bob").exit_code == 0
+    write_change("heavy", "add,C,Oslo,Cadiz,61,0,0")
+    ann.type_text("amend {file}\n")
+    expect ann.wait_for_exit(1s) is none and (ann.stdout() + ann.stderr()).contains(words)
+    expect run_command("v show 1") == shown("add,C,Oslo,Cadiz,20,0,0")
+    ann.type_text("commit\n")
+    expect ann.wait_for_exit(1s) == 0 and has_c()
+  })
+}
+
+test "a session goes on after an amendment meets a full disk or a damaged plan" with scenarios {
+  with_voyage(() => {
+    ann = start_holding()
+    saved = read_file("v/plan.json") else panic("init saves the plan")
+    write_file("v/plan.json", "")
+    ann.type_text("amend add-d\n")
+    expect ann.wait_for_exit(1s) is none and ann.stderr().contains("margins: plan.json is damaged")
+
+    write_file("v/plan.json", saved)
+    main_host().edit_disk(disk => disk.free_bytes = 0)
+    ann.type_text("amend add-d\n")
+    expect ann.wait_for_exit(1s) is none and ann.stderr().contains("margins: v/plan.json: ")
+
+    main_host().edit_disk(disk => disk.free_bytes = 1 << 30)
+    ann.type_text("commit\n")
+    expect ann.wait_for_exit(1s) == 0 and has_c()
+    expect ann.stdout() == "Granted as draft 1.\nDraft 1 is committed.\n"
+  })
+}
+
+test "a session's amendment doesn't overwrite a newer one, and the session goes on" with scenarios {
+  with_voyage(() => {
+    ann = start_holding()
+    scenarios.set_disk_fault(:stalled("add-d"))
+    ann.type_text("amend add-d\n")
+    expect ann.wait_for_exit(1s) is none
+    expect run_command("v amend 1 add-c --as ann") == said("Draft 1 is amended.")
+    scenarios.set_disk_fault(:ok)
+    expect ann.wait_for_exit(1s) is none and ann.stderr().contains(overtaken)
+
+    ann.type_text("commit\n")
+    expect ann.wait_for_exit(1s) == 0 and has_c()
+  })
+}
+
+test "a session can't amend a draft that's closed, or is no longer its own" with scenarios {
+  (ending, message) = each(
+    ("commit", "draft 1 has already been committed"),
+    ("drop", "draft 1 has already been dropped"),
+    ("restore", "v: the voyage was replaced while this command ran"),
+  )
+
+  with_voyage(() => {
+    backup = read_file("v/plan.json") else panic("init saves the plan")
+    ann = start_holding()
+    is_reading = each(false, true)
+    if is_reading {
+      scenarios.set_disk_fault(:stalled("add-d"))
+      ann.type_text("amend add-d\n")
+      expect ann.wait_for_exit(1s) is none
+    }
+
+    if ending == "restore" {
+      write_file("v/plan.json", backup)
+      expect run_command("v draft add-c --as ann") == said("Granted as draft 1.")
+    } else {
+      expect run_command("v {ending} 1 --as ann").exit_code == 0
+    }
+
+    before = read_file("v/plan.json")
+    if is_reading { scenarios.set_disk_fault(:ok) } else { ann.type_text("amend missing\n") }
+    expect ann.wait_for_exit(1s) == 1 and ann.stderr().ends_with("margins: {message}\n")
+    expect ann.stdout() == "Granted as draft 1.\n" and read_file("v/plan.json") == before
+  })
+}
+
+test "a waiting amendment fails once its draft's session is killed" with scenarios {
+  with_voyage(() => {
+    session = start_holding()
+    expect run_command("v draft remove-b --as bob").exit_code == 0
+    ann = start_command("v amend 1 remove-b --as ann --wait 1h")
+    expect ann.wait_for_exit(5s) is none
+    session.signal(:kill)
+    expect ann.wait_for_exit(3s) == 1
+    expect ann.stderr().ends_with("margins: draft 1 has already been dropped\n")
   })
 }
 
