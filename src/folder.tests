@@ -19,6 +19,10 @@ test "a book reads back as it was saved" (
   for at, container in containers {
     change = Change { adds: [Container { ..container, load_port: 0, discharge_port: 1 }] }
     answer = book.propose(planner, change, if at % 3 == 0 { session } else { none })
+    if at % 4 == 1 and answer is :granted(number) {
+      _ = book.amend(book.open_draft(number), change)
+    }
+
     if at % 2 == 0 and answer is :granted(number) { book.close(number, planner, :committed) }
   }
 
@@ -32,4 +36,11 @@ test "a plan that was saved before voyages had ids and outcomes had sessions is 
   )
 
   expect book.closed == [Closed { number: 1, planner: "ann", outcome: :dropped, session: none }]
+}
+
+// A session that was started before an upgrade has to read the plan to commit.
+test "a draft that was never amended is saved as earlier builds saved it" {
+  saved = `{"voyage":7,"ports":["Oslo","Brest"],"limits":[],"settled":[],"drafts":[{"number":1,`
+    + `"planner":"ann","removes":[],"adds":[]}],"granted":1,"holds":[],"closed":[]}`
+  expect encode(decode(saved)) == saved
 }

@@ -25,9 +25,9 @@ fn with_sheets(scene: fn()) {
   })
 }
 
-fn write_change(name: Str, rows: Str) {
-  write_file(name, "action,container,from,to,weight,forward,starboard\n{rows}\n")
-}
+const change_header = "action,container,from,to,weight,forward,starboard\n"
+
+fn write_change(name: Str, rows: Str) { write_file(name, "{change_header}{rows}\n") }
 
 // The voyage is in the folder v, with room for 30 t on its first leg and 40 t on its second.
 fn with_voyage(scene: fn()) {
@@ -187,9 +187,7 @@ test "a draft is closed once, by its planner, who may safely ask again" with sce
 }
 
 // What `show` prints for a draft with these rows.
-fn shown(rows: Str) -> CommandResult {
-  said("action,container,from,to,weight,forward,starboard\n{rows}")
-}
+fn shown(rows: Str) -> CommandResult { said(change_header + rows) }
 
 test "show prints an open draft as a change, and says why it can't print another" with scenarios {
   with_voyage(() => {
@@ -880,6 +878,107 @@ test "a waiting amendment fails once its draft's session is killed" with scenari
   })
 }
 
+// A build that couldn't amend drafts saved this, on one line.
+const plan_before_amendments = """
+  \{"voyage":4511455616301839,"ports":["Oslo","Brest","Cadiz"],
+  "limits":[\{"leg":0,"measure":"weight","min":0.00000,"max":100.00000},
+  \{"leg":0,"measure":"trim","min":-500.00000,"max":500.00000},
+  \{"leg":0,"measure":"list","min":-50.00000,"max":50.00000},
+  \{"leg":1,"measure":"weight","min":0.00000,"max":80.00000},
+  \{"leg":1,"measure":"trim","min":-500.00000,"max":500.00000},
+  \{"leg":1,"measure":"list","min":-50.00000,"max":50.00000}],
+  "settled":[\{"id":"TIMBER1","load_port":0,"discharge_port":2,"weight":30.000,
+  "forward":2.50,"starboard":0.00},
+  \{"id":"STEEL1","load_port":0,"discharge_port":1,"weight":30.000,"forward":4.00,
+  "starboard":-1.00}],
+  "drafts":[\{"number":1,"planner":"ann","removes":[],"adds":[\{"id":"FISH1","load_port":0,
+  "discharge_port":2,"weight":8.000,"forward":-8.00,"starboard":1.20}]},
+  \{"number":2,"planner":"bob","removes":[\{"id":"PAPER1","load_port":0,"discharge_port":1,
+  "weight":28.000,"forward":-5.00,"starboard":1.00}],"adds":[]}],"granted":2,"holds":[],
+  "closed":[]}
+  """
+
+const wait_for_bob = """
+  Wait for draft 2.
+    the weight from Oslo to Brest would be 72.001 to 100.001 t, and has to be 0 to 100 t
+    draft 2 (bob) would change the weight from Oslo to Brest by -28 t
+
+  """
+
+test "the drafts in an earlier build's folder can be amended and shown" with scenarios {
+  with_sheets(() => {
+    expect run_command("v init limits.csv").exit_code == 0
+    write_file("v/plan.json", plan_before_amendments.replace("\n", ""))
+    write_change(
+      "new.csv",
+      """
+        add,WOOL1,Oslo,Brest,4.000,2,0
+        add,STEEL1,Oslo,Brest,30,3.50,-1
+        remove,STEEL1,,,,,
+        add,FISH1,Oslo,Cadiz,8,-6,1.2
+        """,
+    )
+    expect run_command("v amend 1 new.csv --as ann") == said("Draft 1 is amended.")
+
+    fish = change_header + "add,FISH1,Oslo,Cadiz,12.001,-6,1.2\n"
+    expect run_command("v amend 1 - --as ann --wait 1s", input: fish)
+      == CommandResult { exit_code: 4, stdout: wait_for_bob, stderr: wait_for_bob }
+
+    rice = change_header + "add,RICE1,Oslo,Brest,20,0,0\n"
+    expect run_command("v amend 2 - --as bob", input: rice) == said(
+      """
+        Refused.
+          the weight from Oslo to Brest would be 108 to 120 t, and has to be 0 to 100 t
+        """,
+      exit_code: 3,
+    )
+
+    expect run_command("v amend 1 new.csv --as bob") == stopped(1, "draft 1 belongs to ann")
+    expect run_command("v show 1") == said("""
+      action,container,from,to,weight,forward,starboard
+      remove,STEEL1,,,,,
+      add,FISH1,Oslo,Cadiz,8,-6,1.2
+      add,STEEL1,Oslo,Brest,30,3.5,-1
+      add,WOOL1,Oslo,Brest,4,2,0
+      """)
+
+    write_change("salt10.csv", "add,SALT1,Brest,Cadiz,10,1,0")
+    write_change("salt60.csv", "add,SALT1,Brest,Cadiz,60,1,0")
+    write_change("more salt.csv", "add,SALT1,Brest,Cadiz,42,1,0")
+    typed = "amend missing.csv\namend salt60.csv\namend more salt.csv\ncommit\n"
+    session = run_command("v hold salt10.csv --as cat", input: typed)
+    expect session.stderr.contains("missing.csv")
+    expect CommandResult { ..session, stderr: "" } == said("""
+      Granted as draft 3.
+      Refused.
+        the weight from Brest to Cadiz would be 90 to 98 t, and has to be 0 to 80 t
+      Draft 3 is amended.
+      Draft 3 is committed.
+      """)
+
+    expect run_command("v amend 3 salt10.csv --as cat")
+      == stopped(1, "draft 3 has already been committed")
+    expect run_command("v status") == said("""
+      Leg             Total       Committed  With drafts       Limits        Margin
+      Oslo to Brest   weight (t)         88    60 to 100     0 to 100      -60 to 0
+      Oslo to Brest   trim (t·m)         55     0 to 195  -500 to 500  -500 to +305
+      Oslo to Brest   list (t·m)         -2   -30 to 7.6    -50 to 50  -20 to +42.4
+      Brest to Cadiz  weight (t)         72     72 to 80      0 to 80      -72 to 0
+      Brest to Cadiz  trim (t·m)        117    69 to 117  -500 to 500  -569 to +383
+      Brest to Cadiz  list (t·m)          0     0 to 9.6    -50 to 50  -50 to +40.4
+
+      Draft 1 (ann)
+        remove STEEL1, 30 t, Oslo to Brest
+        add WOOL1, 4 t, Oslo to Brest
+        add STEEL1, 30 t, Oslo to Brest
+        add FISH1, 8 t, Oslo to Cadiz
+
+      Draft 2 (bob)
+        remove PAPER1, 28 t, Oslo to Brest
+      """)
+  })
+}
+
 // These all travel on the first leg, which takes 100 t. At the start, none is aboard.
 table Crate | tonnes: Int {
   coal      | 60
@@ -890,6 +989,7 @@ table Crate | tonnes: Int {
 
 type Step =
   | ask(Crate, is_removal: Bool, in_session: Bool)
+  | amend(which: u8, Crate, is_removal: Bool, in_session: Bool)
   | decide(which: u8, Outcome)
   | kill_session(which: u8)
   | delete_lock_file
@@ -919,14 +1019,16 @@ fn Told.exit_code_for(self, crate: Crate, is_removal: Bool) -> Int {
   if admitting == mixes.size { 0 } else if admitting == 0 { 3 } else { 4 }
 }
 
-fn Told.ask(edit self, crate: Crate, is_removal: Bool, in_session: Bool) {
-  row = if is_removal {
+fn row_for(crate: Crate, is_removal: Bool) -> Text {
+  if is_removal {
     "remove,{crate.name},,,,,"
   } else {
     "add,{crate.name},Oslo,Brest,{crate.tonnes},0,0"
   }
+}
 
-  write_change("change", row)
+fn Told.ask(edit self, crate: Crate, is_removal: Bool, in_session: Bool) {
+  write_change("change", row_for(crate, is_removal))
   planner = start_command("v {if in_session { "hold" } else { "draft" }} change --as ann")
   exit_code = @exit_code_for(crate, is_removal)
   is_held = in_session and exit_code == 0
@@ -937,6 +1039,32 @@ fn Told.ask(edit self, crate: Crate, is_removal: Bool, in_session: Bool) {
   expect planner.stdout() == "Granted as draft {@granted}.\n"
   session: HostProcess? = if is_held { planner } else { none }
   @open.push(OpenDraft { number: @granted, crate, is_removal, session })
+}
+
+fn Told.amend(edit self, at: Int, crate: Crate, is_removal: Bool, in_session: Bool) {
+  write_change("change", row_for(crate, is_removal))
+  number = @open[at].number
+  others = Told { ..self, open: @open.filter(draft => draft.number != number) }
+  exit_code = others.exit_code_for(crate, is_removal)
+  answer = if in_session and @open[at].session is some(session) {
+    printed = session.stdout().size
+    session.type_text("amend change\n")
+    expect session.wait_for_exit(1s) is none
+    copy session.stdout()[printed..]
+  } else {
+    result = run_command("v amend {number} change --as ann")
+    expect result.exit_code == exit_code
+    result.stdout
+  }
+
+  match exit_code {
+    0 => {
+      expect answer == "Draft {number} is amended.\n"
+      @open[at] = OpenDraft { ..@open[at], crate, is_removal }
+    }
+    3 => expect answer.starts_with("Refused.\n")
+    else => expect answer.starts_with("Wait for ")
+  }
 }
 
 fn Told.decide(edit self, at: Int, outcome: Outcome) {
@@ -952,6 +1080,9 @@ fn Told.decide(edit self, at: Int, outcome: Outcome) {
 fn Told.follow(edit self, step: Step) {
   match step {
     :ask(crate, is_removal, in_session) => @ask(crate, is_removal, in_session)
+    :amend(which, crate, is_removal, in_session) => if not @open.is_empty() {
+      @amend(Int(which) % @open.size, crate, is_removal, in_session)
+    }
     :decide(which, outcome) => if not @open.is_empty() { @decide(Int(which) % @open.size, outcome) }
     :kill_session(which) => {
       held = @open.filter(draft => draft.session is not none)
@@ -991,6 +1122,10 @@ test "whatever happens, the folder has just what the planners were told" (steps:
           note = if draft.session is none { "" } else { ", held by a running session" }
           "Draft {draft.number} (ann){note}"
         })
+
+      for draft in told.open {
+        expect run_command("v show {draft.number}") == shown(row_for(draft.crate, draft.is_removal))
+      }
     }
   })
 }
