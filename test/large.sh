@@ -25,7 +25,13 @@ awk 'BEGIN { print "action,container"; for (n = 0; n < 50000; n++) print "remove
 "$PROGRAM" v draft less.csv --as ann
 "$PROGRAM" v draft more.csv --as bob | grep -x 'Wait for draft 1.'
 [ "$("$PROGRAM" v status | grep -c '^  remove ')" = 50000 ]
+"$PROGRAM" v show 1 > shown.csv
+[ "$(grep -c '^remove,' shown.csv)" = 50000 ]
+tail -n +2 more.csv | cat shown.csv - | "$PROGRAM" v amend 1 - --as ann
+[ "$("$PROGRAM" v show 1 | wc -l)" = 100001 ]
+"$PROGRAM" v amend 1 shown.csv --as ann
 "$PROGRAM" v commit 1 --as ann
-echo commit | "$PROGRAM" v hold more.csv --as bob
+printf 'amend more.csv\ncommit\n' | "$PROGRAM" v hold more.csv --as bob > session.out
+grep -x 'Draft 2 is amended.' session.out
 adding C 1 | "$PROGRAM" v draft - --as cy | grep -x 'Refused.'
 [ "$("$PROGRAM" v cargo | wc -l)" = 100001 ]
