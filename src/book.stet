@@ -1,7 +1,7 @@
 // All that's known about one voyage: its ports, its plan, and what became of its earlier drafts.
 import json { Json }
 import ./cargo { Container, Name }
-import ./plan { Answer, Change, Draft, Outcome, Plan, times_aboard }
+import ./plan { Answer, Change, Draft, Outcome, Plan, is_amended, times_aboard }
 import ./sessions { SessionId }
 
 // A draft's number is used again if the plan is replaced, so only `session` tells a session that
@@ -202,6 +202,11 @@ pub fn DraftError.message(self) -> Text {
 }
 
 fn Book.position_of(self, number: Int) -> Int {
+  claim succeeds == @plan.drafts.any(draft => draft.number == number)
+  claim if succeeds {
+    0 <= result < @plan.drafts.size and @plan.drafts[result].number == number
+  }
+
   if @plan.drafts.find_where(draft => draft.number == number) is some(at) { return at }
   past = @closed.first_where(past => past.number == number) else fail DraftError.unknown(number)
   fail DraftError.already(number, past.outcome)
@@ -212,6 +217,37 @@ pub fn Book.open_draft(self, number: Int) -> Draft { @plan.drafts[@position_of(n
 // Takes the draft as it was when the amendment began, and fails unless it's still just the same.
 pub fn Book.amend(edit self, draft: Draft, change: Change) -> Answer {
   require are_on_route(change.adds, @ports)
+
+  claim succeeds == (old @plan.drafts).has(draft)
+  claim if fails or result is not :granted(_) { self == old self }
+  claim @voyage == old @voyage and @ports == old @ports
+  claim @holds == old @holds and @closed == old @closed
+  claim @plan.limits == old @plan.limits and @plan.granted == old @plan.granted
+  claim @plan.drafts.size == old @plan.drafts.size
+  claim every container: Container {
+    times_aboard(@plan, container) == times_aboard(old @plan, container)
+  }
+
+  claim every at, before in old @plan.drafts {
+    if before == draft {
+      succeeds
+        and result == (old @plan).answer_to_amendment(at, change)
+        and if result is :granted(_) {
+          is_amended(draft, @plan.drafts[at], old @plan.settled, change)
+        }
+    } else {
+      @plan.drafts[at] == before
+    }
+  }
+
+  // Once an amendment is granted, none that began earlier can succeed, whatever its change.
+  claim if succeeds and result is :granted(_) {
+    every earlier: Draft {
+      if earlier.number == draft.number and (earlier.revision else 0) <= (draft.revision else 0) {
+        not @plan.drafts.has(earlier)
+      }
+    }
+  }
 
   at = @position_of(draft.number)
   if @plan.drafts[at] != draft { fail DraftError.amended(draft.number) }

@@ -183,7 +183,18 @@ fn read_amendment(
 }
 
 fn amend(place: Path, request: Amendment, wait: Duration, session: SessionId? = none) -> Answer {
+  claim before Console.print(_) { last folder.update returned _ }
+
   answer = keep_asking(place, wait, request.ports, () => folder.update(place, (edit book) => {
+    claim if old book.voyage != request.voyage or not (old book.plan.drafts).has(request.draft) {
+      fails and book == old book
+    }
+
+    // A session amends no other draft.
+    claim if succeeds and session is not none {
+      book.holds.any(hold => hold.number == request.draft.number and hold.session == session)
+    }
+
     if book.voyage != request.voyage or book.ports != request.ports { fail FolderError.replaced }
     check_session(book, request.draft.number, session)
 
