@@ -43,10 +43,8 @@
 - Only the planner who made a draft may amend, commit or drop it. A planner's name is taken on
   trust, so a colleague can use it to drop a forgotten draft. The folder's permissions decide who
   gets in.
-- An amendment is judged as a new draft would be if the one that it amends weren't open. So it may
-  use that draft's room and containers, and an old removal counts only if it's listed again.
-- An amended draft keeps its number, its planner, its place in every list and its session. What it
-  no longer needs is free at once. A refusal or a wait leaves it as it was.
+- An amendment may use its draft's room and containers, and an old removal counts only if it's
+  listed again. What the draft no longer needs is free at once.
 - While an amendment waits, the draft can still be committed, dropped or amended. The waiting one
   then fails, even if the other amendment left the change as it was. Two amendments may wait for
   each other until their time is up.

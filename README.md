@@ -36,6 +36,8 @@ Brest to Cadiz  list (t·m)          0    0 to 29.4    -50 to 50  -50 to +20.6
 
 Draft 2 (bob)
   add FISH1, 24.5 t, Oslo to Cadiz
+$ margins voyage show 2 | sed s/24.5/23.5/ | margins voyage amend 2 - --as bob
+Draft 2 is amended.
 ```
 
 "With drafts" runs from the lowest total that the open drafts could produce to the highest, and
@@ -65,6 +67,9 @@ line or a CSV file, and 1 for any other failure.
 Planners with separate accounts all need to be able to write the folder and its files, such as
 through a shared group, `chmod g+ws` and `umask 002`.
 
+Folders from earlier builds still open. But while an amended draft is open, a build without `amend`
+calls the plan damaged, so upgrade everyone, and end their old sessions, before anyone amends.
+
 ## Files
 
 They're CSV, and [example/](example) has one of each.
@@ -93,7 +98,15 @@ These hold for every plan that the program works on, including one read back fro
   its containers, and only then. It's refused only if no mix would let it through.
 - **Waits.** A wait names at least one draft, and just those that have one of the change's
   containers or move a total that's in doubt. Once they're closed, either way and in any order, the
-  change is granted or refused, provided that no new draft has been granted meanwhile.
+  change is granted or refused, provided that no draft or amendment has been granted meanwhile. For
+  an amendment that waits, that last part is only tested.
+- **Amendments.** An amendment gets the answer that a new draft would get if that one draft had been
+  dropped. A grant gives the draft just the new change, and keeps its number, its planner, its place
+  and its session. It uses up no number, leaves the other drafts and the committed cargo alone, and
+  gives others no more room than a drop would. Any other answer changes nothing.
+- **Older requests.** An amendment is judged only if its draft is open, and is just as it was when
+  the request noted it. A granted amendment leaves the draft unlike any earlier revision, even if
+  the change is the same. Noting the draft at the start of the command is only tested.
 - **Commits.** The plan never turns down a planner's commit or drop of their own open draft. A
   commit puts aboard just the containers that the draft adds, and takes off just those that it
   removes. A drop leaves the cargo alone, and neither touches another draft. The list that `cargo`
@@ -102,12 +115,13 @@ These hold for every plan that the program works on, including one read back fro
   succeeds and changes nothing, and asking for the other one fails. A session is only ever tied to
   an open draft. When ended sessions are cleared away, no other draft goes, and the cargo stays as
   it is.
-- **Replaced plans.** A change is put only to a plan with the id of the voyage that it was read
-  against. A session reports a commit or a drop only of a draft that's on record as its own.
-- **Saving.** The text that's saved reads back as the same voyage. `draft`, `hold`, `commit` and
-  `drop` take an exclusive lock before they read the plan to change it. They report a grant, a
-  commit or a drop only after a durable save or a sync has succeeded. Just looking at the plan
-  doesn't take that lock.
+- **Replaced plans.** A change or an amendment is put only to a plan with the id of the voyage that
+  it was read against. A session amends, or reports a commit or a drop of, only a draft that's on
+  record as its own.
+- **Saving.** The text that's saved reads back as the same voyage. `draft`, `hold`, `amend`,
+  `commit` and `drop` take an exclusive lock before they read the plan to change it. They report a
+  grant, an amendment, a commit or a drop only after a durable save or a sync has succeeded. Just
+  looking at the plan doesn't take that lock.
 
 The proofs are about calls that finish. Closing a draft in memory is also proved never to crash, but
 nothing is proved about running out of memory or time. They stop at the calls to the operating
@@ -118,12 +132,15 @@ system.
 - **Input and output.** That's reading the CSV files and the command line, passing what was read to
   the proved code, and all that's printed, including exit codes. The reasons for a refusal and the
   totals that are in doubt are compared with a model that tries every mix.
+- **Who amends.** That's refusing to amend a colleague's draft, and keeping a session going after an
+  amendment that fails.
 - **The folder.** That covers `init` and its giving each voyage a new id, locking the right folder
   until the save is done, saving whatever has changed, telling whether a session is running, what's
   seen by looking during a change, and waking a planner who waits. These run on a simulated machine
   with races, kills, power cuts, a failing disk, a deleted lock file and a replaced plan, where
   generated runs of commands are compared with what the planners were told. The built program is
-  also run with 40 planners at once, a killed session, a deleted lock file and a copied folder.
+  also run with 40 planners at once, a killed session, a deleted lock file, a copied folder, and ten
+  amendments of one draft at once.
 - **Size.** A voyage of 30 legs and 100,000 containers took under a second for each command.
 
 Separate accounts and network file systems haven't been tried.
@@ -134,4 +151,6 @@ Separate accounts and network file systems haven't been tried.
   read, and a damaged one is reported. That check is proved to pass just the plans that keep those
   rules, so it can't notice an edit that keeps them.
 - A change is checked against the voyage's id and ports before it's judged, and a session checks
-  that a draft is its own before it closes it. If the plan was replaced, the command fails.
+  that a draft is its own before it amends or closes it. If the plan was replaced, the command
+  fails.
+- An amendment's draft is compared with the one that it began with each time that it's judged.

@@ -2,7 +2,7 @@
 import cli
 import io
 import system
-import ./book { Book, DraftError, Closed, VoyageId }
+import ./book { Book, Closed, DraftError, VoyageId }
 import ./cargo { Container, Name }
 import ./folder { FolderError }
 import ./plan { Answer, Change, Draft, Outcome, Plan }
