@@ -1,25 +1,28 @@
 # Notes
 
 ## Open questions
-- **If two amendments of one draft are both waiting, should the newer one win?** Whichever is
-  granted first does, and the other fails and says so. So an older request never overwrites a newer
-  one that was granted, but it can get in ahead of one that's still waiting. To prevent that, a
-  waiting amendment would have to be recorded in the folder, and cancel the earlier ones.
+- **What if the committed cargo fits the new limits, but an open draft's commit wouldn't?** The
+  revision is refused, with exit code 3 and the range that the drafts could produce, as in "would be
+  88 to 112.5 t". Accepting it would break rule 1 or rule 3. So the old limits stay in force, and
+  that draft can still commit under them, until it's dropped or amended and the revision is asked
+  for again. The alternative is to answer "Wait for draft 2.", with exit code 4, as a change would.
 
 ## Rules that must always hold
 1. Every leg stays within its weight and balance limits, whichever open drafts are committed and
-   whichever are dropped, and after any amendments.
+   whichever are dropped, and after any amendments, or revisions of the limits.
 2. Room that an uncommitted removal would free is never lent to another draft.
 3. A granted draft can always commit, and the commit makes just its latest granted change.
 4. I'm refused outright only if no mix of the open drafts would let my change through. If I'm told
    to wait, I get a definite answer once the drafts that were named are settled, unless another
-   draft or amendment has been granted meanwhile.
+   draft or amendment has been granted, or the limits have been revised, meanwhile.
 5. No container is aboard twice, or is removed twice, or is in two open drafts.
-6. A grant, an amendment or a commit that I was told of is never lost or half made, whatever other
-   planners do at the same moment, and even if the program is killed or the power fails.
+6. A grant, an amendment, a commit or a revision of the limits is never half made. One that I was
+   told of is never lost, whatever others do at the same moment, and even if the program is killed
+   or the power fails.
 7. Amending never costs me my room. At every moment, my open draft has wholly its old change or
    wholly its new one, and can commit.
 8. An older request to amend a draft never overwrites a newer one.
+9. Revising the limits never changes the committed cargo.
 
 ## Other rules
 - Balance is trim and list alone. Height, slots, stack weights and hull stress aren't checked. The
@@ -36,7 +39,7 @@
 - A wait names every draft that would move a total that's in doubt, however little. Closing only
   some of them may be enough.
 - Waiting reserves nothing, and there's no queue, so a later draft or amendment may get the room
-  first, or prolong a wait.
+  first, or prolong a wait. A revision of the limits may end a wait either way, or prolong it.
 - `--wait` limits the wait for drafts. A command that may change the plan waits for its turn at the
   folder for as long as that takes. One that's suspended during its turn, as by Ctrl-Z, holds up
   every other change until it goes on or is ended. `status`, `cargo` and `show` take no turn.
@@ -48,11 +51,13 @@
 - While an amendment waits, the draft can still be committed, dropped or amended. The waiting one
   then fails, even if the other amendment left the change as it was. Two amendments may wait for
   each other until their time is up.
+- Of two amendments of one draft that are both waiting, whichever is granted first wins, even if
+  it's the older. The other fails and says so.
 - An amendment begins when it first reads the plan, which it does before it reads its change. If the
   draft is closed or amended while the change is still being read, it fails once that's been read.
 - `amend` reports an unknown, closed or colleague's draft ahead of any mistake in the change.
-- A `draft` or an `amend` that's killed, or whose disk fails, may have been granted without saying
-  so. `status` shows it.
+- A `draft`, an `amend` or a `limits` that's killed, or whose disk fails, may have been granted
+  without saying so. `status` shows it.
 - A full or failing disk can stop a commit. The draft then keeps its room, and the commit can be
   tried again.
 - A session whose input ends drops its draft, and exits with 1. One that can't save a commit or a
@@ -69,12 +74,19 @@
   command line always means the plan that's in the folder now.
 - A change or an amendment that's still waiting, or still being read, when the voyage is started
   again fails, even if the new voyage is just like the old one. So does a waiting `hold` whose
-  folder is replaced by a copy, and an amendment whose draft is different in a restored backup.
+  folder is replaced by a copy, an amendment whose draft is different in a restored backup, and a
+  revision whose file is still being read when the voyage is started again.
 - An edit to plan.json that keeps the rules, such as a lighter container or an older backup, is
   believed.
 - Planners have to share one machine. On NFS or SMB, two machines could grant the same room, or lose
   a commit.
-- The limits can't be changed once a voyage has started, and its first cargo has to be within them.
+- A voyage's first cargo has to be within its limits.
+- New limits have to fit every mix of the open drafts, so they can't count on a removal that isn't
+  committed. A revision never waits for drafts, and one that's refused isn't remembered.
+- Of two revisions at once, both may succeed. The one that's made last stands, even if it began
+  first.
+- `limits` reports the first mistake in its file. A leg that's missing, extra, repeated, renamed or
+  out of order is reported as "the legs differ", even where `init` would have other words for it.
 - Names are compared exactly, including their case. A second call at a port, or a second journey by
   one container, needs a name of its own.
 - A container can't be added under a name that has an invisible character, or any space but a plain
