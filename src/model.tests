@@ -133,16 +133,19 @@ fn random_outcome(edit rng: random.Rng) -> Outcome {
   if rng.below(3) == 0 { :dropped } else { :committed }
 }
 
-// Returns the lowest and highest total after the change, for each gauge that some mix would break.
-fn Model.misfits(self, change: Change) -> List<Forecast> {
-  results = @mixes().map(aboard => changed(aboard, change))
-  @gauges.filter(gauge => results.any(aboard => not allows(gauge, aboard))).map(gauge => {
+// Returns the lowest and highest total, for each gauge that one of these cargoes would break.
+fn misfits_among(results: [List<Container>], gauges: [Gauge]) -> List<Forecast> {
+  gauges.filter(gauge => results.any(aboard => not allows(gauge, aboard))).map(gauge => {
     totals = results.map(aboard => weigh(aboard, gauge) * 100_000).sorted()
     Forecast {
       limit: limit_of(gauge),
       range: Range { low: totals[0], high: totals[totals.size - 1] },
     }
   })
+}
+
+fn Model.misfits(self, change: Change) -> List<Forecast> {
+  misfits_among(@mixes().map(aboard => changed(aboard, change)), @gauges)
 }
 
 fn Model.always_meets(self, change: Change, obstacle: Obstacle) -> Bool {
@@ -221,6 +224,27 @@ fn check_amendment(edit plan: Plan, edit model: Model, edit rng: random.Rng) {
   }
 }
 
+// A few limits move, often to just where some mix would leave a total, or to just short of it.
+fn check_revision(edit plan: Plan, edit model: Model, edit rng: random.Rng) {
+  mixes = model.mixes()
+  var gauges = random_gauges(edit rng)
+  for at, gauge in model.gauges {
+    near = weigh(mixes[rng.below(mixes.size)], gauge) + rng.below(3) - 1
+    match rng.below(8) {
+      0 => gauges[at] = Gauge { ..gauge, min: min(near, gauge.max) }
+      1 => gauges[at] = Gauge { ..gauge, max: max(near, gauge.min) }
+      2 | 3 => {}
+      else => gauges[at] = gauge
+    }
+  }
+
+  // The open drafts might not pass under the new limits, so the mixes come from the old ones.
+  misfits = misfits_among(mixes, gauges)
+  expect plan.revise(gauges.map(limit_of)) == misfits
+  if misfits.is_empty() { model.gauges = gauges }
+  expect plan.limits == model.gauges.map(limit_of)
+}
+
 test "the plan agrees with a model that tries every mix" (seed: u64) {
   var rng = random.new(seed)
   var model = Model { gauges: random_gauges(edit rng) }
@@ -236,6 +260,8 @@ test "the plan agrees with a model that tries every mix" (seed: u64) {
     } else {
       check_proposal(edit plan, edit model, edit rng)
     }
+
+    if rng.below(6) == 0 { check_revision(edit plan, edit model, edit rng) }
 
     expect plan.drafts.map(draft => draft.number) == model.open.map(draft => draft.number)
     expect by_id(plan.aboard()) == by_id(model.aboard)

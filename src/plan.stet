@@ -1,5 +1,5 @@
 // The load plan: its cargo, its open drafts, and the best and worst totals that they could produce.
-part admission, amendments, answers, forecasts, ids, mixes, waits
+part admission, amendments, answers, forecasts, ids, mixes, revisions, waits
 
 import json { Json }
 import ./cargo { Container, Limit, Name, Total, load_of, total }

@@ -159,3 +159,31 @@ test "room from a removal that an amendment adds isn't lent" {
   expect plan.amend(1, removing("A")) == :granted(2)
   expect plan.propose("cy", adding(crate("E", 30.001))) is :wait(_, _)
 }
+
+fn weight_between(min: Amount, max: Amount) -> Limit { Limit { ..weight_limit, min, max } }
+
+test "limits that just fit every mix are revised, and judge the next change" {
+  var plan = busy_plan()
+  expect plan.revise([weight_between(60, 95), trim_limit]) == []
+  expect plan.drafts == busy_plan().drafts and plan.aboard() == busy_plan().aboard()
+  expect plan.propose("cy", adding(crate("E", 0.001))) is :wait(_, _)
+
+  expect plan.revise([weight_between(0, 200), trim_limit]) == []
+  expect plan.propose("cy", adding(crate("E", 105))) == :granted(3)
+}
+
+test "limits are refused whole if any mix would break one, even if the committed 70 t fits" {
+  limit = each(weight_between(60.001, 100), weight_between(0, 94.999), weight_between(0, 59))
+  var plan = busy_plan()
+  expect plan.revise([limit, Limit { ..trim_limit, max: 900 }])
+    == [Forecast { limit, range: between(60, 95) }]
+  expect plan == busy_plan()
+}
+
+test "new limits can count on a removal only once that's committed" {
+  var plan = Plan.new([weight_limit], [crate("A", 100)])
+  expect plan.propose("ann", removing("A")) == :granted(1)
+  expect plan.revise([weight_between(0, 0)]).size == 1
+  plan.settle(1, "ann", :committed)
+  expect plan.revise([weight_between(0, 0)]) == []
+}
