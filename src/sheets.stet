@@ -108,6 +108,25 @@ pub fn read_voyage(text: Str) -> Voyage {
   voyage
 }
 
+// Reads new limits for the voyage that calls at these ports. Each leg is compared with the voyage's
+// before it's added, or one that's missing or out of order would pass for some other mistake.
+pub fn read_limits(text: Str, ports: [Name]) -> List<Limit> {
+  differ = "the legs differ from those of the voyage, which runs {ports.join(" to ")}"
+  var voyage = Voyage {}, legs = 0
+  for_each_row(text, csv.column_names<LegRow>(), row => {
+    leg = read_row<LegRow>(row)
+    if legs + 1 >= ports.size or leg.from != ports[legs] or leg.to != ports[legs + 1] {
+      fail bad_row(row, differ)
+    }
+
+    voyage.add_leg(row)
+    legs += 1
+  })
+
+  if voyage.ports != ports { fail BadSheet { message: differ } }
+  voyage.limits
+}
+
 data ContainerRow {
   container: Name,
   from: Name,

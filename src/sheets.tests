@@ -46,6 +46,43 @@ test "the legs have to make one voyage" {
   expect voyage_problem("A,B,0,1,2,1,0,1") == "min_trim is above max_trim, on line 2"
 }
 
+fn limits_problem(rows: Str) -> Text {
+  _ = read_limits(legs_header + rows, ports) catch e { return e.message }
+  "none"
+}
+
+const legs_differ = "the legs differ from those of the voyage, which runs Oslo to Le Havre to Cadiz"
+
+test "new limits have to have just the voyage's legs, in their order" {
+  known: List<Text> = ["Oslo,Le Havre", "Le Havre,Cadiz"]
+  others: List<Text> = ["Oslo,Cadiz", "Cadiz,Oslo", "Cadiz,Rome", "oslo,Le Havre", "Le Havre,Rome"]
+  legs = List.filled_by(each(0..=3), _ => each(known + others))
+  rows = legs.map(leg => "{leg},1,2,-3,4,-5,6\n").join("")
+  if legs == known {
+    expect read_limits(legs_header + rows, ports) == read_voyage(legs_header + rows).limits
+  } else {
+    expect limits_problem(rows).starts_with(legs_differ)
+  }
+}
+
+test "a leg that differs is reported with its line" {
+  expect limits_problem("Oslo,Le Havre,0,1,0,1,0,1\nLe Havre,Rome,0,1,0,1,0,1")
+    == "{legs_differ}, on line 3"
+}
+
+test "any other mistake in new limits is reported as it is for a new voyage" {
+  rows = "Oslo,Le Havre,0,1,0,1,0,1\n" + each(
+    "Le Havre,Cadiz,0,1,2,1,0,1",
+    "Le Havre,Cadiz,0,1.000001,0,1,0,1",
+    "Le Havre,Cadiz,0,lots,0,1,0,1",
+    "Le Havre,Cadiz,0,1",
+    "Le Havre,,0,1,0,1,0,1",
+    "\"Le Havre,Cadiz,0,1,0,1,0,1",
+  )
+
+  expect limits_problem(rows) == voyage_problem(rows) and limits_problem(rows) != "none"
+}
+
 test "a change is read as a spreadsheet saves it" {
   text = "\u{feff}Action, Container,From,To,Weight,Forward,Starboard,Note\r\n"
     + "add, A ,Le Havre,Cadiz,2.5,-10,0.25,fragile\r\n,,,,,,,\r\nremove,A,,,,,,late\r\n"
@@ -93,6 +130,7 @@ fn cluttered(rows: [Text], clutter: [Clutter]) -> Text {
 test "no blank row or unknown column changes what a sheet says" (clutter: List<Clutter>) {
   legs: List<Text> = [legs_header.trim(), "Oslo,Le Havre,1,2,-3,4,-5,6"]
   expect read_voyage(cluttered(legs, clutter)) == read_voyage(legs.join("\n"))
+  expect read_limits(cluttered(legs, clutter), ports[..2]) == read_voyage(legs.join("\n")).limits
 
   rows: List<Text> = [change_header.trim(), "add,A,Le Havre,Cadiz,2.5,-10,0.25"]
   expect read_cargo(cluttered(rows, clutter), ports) == [crate]
