@@ -1,7 +1,7 @@
 // All that's known about one voyage: its ports, its plan, and what became of its earlier drafts.
 import json { Json }
-import ./cargo { Container, Name }
-import ./plan { Answer, Change, Draft, Outcome, Plan, is_amended, times_aboard }
+import ./cargo { Container, Limit, Name }
+import ./plan { Answer, Change, Draft, Forecast, Outcome, Plan, is_amended, times_aboard }
 import ./sessions { SessionId }
 
 // A draft's number is used again if the plan is replaced, so only `session` tells a session that
@@ -252,6 +252,13 @@ pub fn Book.amend(edit self, draft: Draft, change: Change) -> Answer {
   at = @position_of(draft.number)
   if @plan.drafts[at] != draft { fail DraftError.amended(draft.number) }
   @plan.amend(at, change)
+}
+
+// Returns the totals that don't fit, and revises the limits only if there are none.
+pub fn Book.revise(edit self, limits: [Limit]) -> List<Forecast> {
+  require limits.all(limit => limit.leg + 1 < @ports.size)
+
+  @plan.revise(limits)
 }
 
 // Asking again for the same outcome succeeds, so a planner who missed the answer can just retry.

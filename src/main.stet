@@ -3,7 +3,7 @@ import cli
 import io
 import system
 import ./book { Book, Closed, DraftError, VoyageId }
-import ./cargo { Container, Name }
+import ./cargo { Container, Limit, Name }
 import ./folder { FolderError }
 import ./plan { Answer, Change, Draft, Outcome, Plan }
 import ./report
@@ -22,6 +22,7 @@ data Options {
 
 type Command =
   | init(limits: cli.File, cargo: cli.File?)  // start a voyage, with any cargo that it already has
+  | limits(limits: cli.FileOrDash)  // replace the voyage's limits
   | draft(change: cli.FileOrDash, Patience)  // ask for room for a change
   | hold(change: cli.File, Patience)  // the same, but drop the draft if this session ends
   | amend(number: Int, change: cli.FileOrDash, Patience)  // replace your draft's whole change
@@ -206,6 +207,25 @@ fn amend(place: Path, request: Amendment, wait: Duration, session: SessionId? = 
   answer
 }
 
+// New limits are meant for one voyage, and name that voyage's legs by position.
+data Revision { limits: List<Limit>, voyage: VoyageId, ports: List<Name> }
+
+fn read_revision(place: Path, name: Str, file: Path?) -> Revision {
+  book = folder.load(place)
+  limits = read_sheet(name, file, text => sheets.read_limits(text, book.ports))
+  Revision { limits, voyage: book.voyage, ports: book.ports }
+}
+
+fn revise(place: Path, request: Revision) -> Exit {
+  misfits = folder.update(place, (edit book) => {
+    if book.voyage != request.voyage or book.ports != request.ports { fail FolderError.replaced }
+    book.revise(request.limits)
+  })
+
+  Console.print(report.revision_text(misfits, request.ports))
+  if misfits.is_empty() { :done } else { :refused }
+}
+
 fn close(place: Path, planner: Name, number: Int, outcome: Outcome, session: SessionId? = none) {
   claim before Console.print(_) { folder.update returned _ }
 
@@ -291,6 +311,7 @@ fn run(options: Options) -> Exit {
   place = options.folder.path()
   match options.command {
     :init(limits, cargo) => init(place, limits, cargo)
+    :limits(file) => return revise(place, read_revision(place, file.text(), file.path()))
     :draft(file, patience) => {
       request = read_request(place, planner_of(options), file.text(), file.path())
       return exit_for(propose(place, request, patience.wait, session: none))

@@ -979,6 +979,117 @@ test "the drafts in an earlier build's folder can be amended and shown" with sce
   })
 }
 
+const limits_header = "from,to,min_weight,max_weight,min_trim,max_trim,min_list,max_list\n"
+const revised = "The limits are revised."
+
+fn write_limits(name: Str, rows: Str) { write_file(name, "{limits_header}{rows}\n") }
+
+test "the limits are refused or revised, and then judge changes and show in status" with scenarios {
+  with_sheets(() => {
+    write_file(
+      "cargo.csv",
+      """
+        container,from,to,weight,forward,starboard
+        TIMBER1,Oslo,Cadiz,30,2.5,0
+        PAPER1,Oslo,Brest,28,-5,1
+        STEEL1,Oslo,Brest,30,4,-1
+        """,
+    )
+    expect run_command("v init limits.csv cargo.csv")
+      == said("Started a voyage of 2 legs, with 3 containers.")
+
+    write_limits("shallow", "Oslo,Brest,0,87.999,-500,500,-1,50\nBrest,Cadiz,0,80,-500,70,-50,50")
+    expect run_command("v limits shallow") == said(
+      """
+        Refused.
+          the weight from Oslo to Brest would be 88 t, and has to be 0 to 87.999 t
+          the list from Oslo to Brest would be -2 t·m, and has to be -1 to 50 t·m
+          the trim from Brest to Cadiz would be 75 t·m, and has to be -500 to 70 t·m
+        """,
+      exit_code: 3,
+    )
+
+    write_limits("short", "Oslo,Brest,0,120,-500,500,-50,50")
+    expect run_command("v limits short") == stopped(
+      2,
+      "short: the legs differ from those of the voyage, which runs Oslo to Brest to Cadiz",
+    )
+
+    exact = limits_header + "Oslo,Brest,0,88,55,500,-50,50\nBrest,Cadiz,0,80,-500,500,-50,50\n"
+    expect run_command("v limits -", input: exact) == said(revised)
+    write_change("salt", "add,SALT1,Brest,Cadiz,10,1,0")
+    expect run_command("v draft salt --as ann") == said("Granted as draft 1.")
+
+    write_limits("deep", "Oslo,Brest,0,112.5,-400,400,-50,60\nBrest,Cadiz,10,90,-500,500,-40,40")
+    expect run_command("v limits deep") == said(revised)
+    write_change("fish", "add,FISH1,Oslo,Cadiz,24.5,-8,1.2")
+    expect run_command("v draft fish --as bob") == said("Granted as draft 2.")
+    expect run_command("v status") == said("""
+      Leg             Total       Committed  With drafts       Limits        Margin
+      Oslo to Brest   weight (t)         88  88 to 112.5   0 to 112.5      -88 to 0
+      Oslo to Brest   trim (t·m)         55   -141 to 55  -400 to 400  -259 to +345
+      Oslo to Brest   list (t·m)         -2   -2 to 27.4    -50 to 60  -48 to +32.6
+      Brest to Cadiz  weight (t)         30   30 to 64.5     10 to 90  -20 to +25.5
+      Brest to Cadiz  trim (t·m)         75   -121 to 85  -500 to 500  -379 to +415
+      Brest to Cadiz  list (t·m)          0    0 to 29.4    -40 to 40  -40 to +10.6
+
+      Draft 1 (ann)
+        add SALT1, 10 t, Brest to Cadiz
+
+      Draft 2 (bob)
+        add FISH1, 24.5 t, Oslo to Cadiz
+      """)
+  })
+}
+
+// The usual limits, except for the weight on the first leg.
+fn first_leg_taking(min: Int, max: Int) -> Text { limits_sheet.replace(",0,100,", ",{min},{max},") }
+
+fn revise_to(min: Int, max: Int) -> CommandResult {
+  run_command("v limits -", input: first_leg_taking(min, max))
+}
+
+test "limits that an open draft could break are refused, and the draft can still commit"
+    with scenarios {
+  // The committed 70 t fits the first two. The last fits only if the drafts end in one way.
+  (min, max) = each((0, 89), (41, 100), (0, 69))
+  with_two_drafts(() => {
+    before = read_file("v/plan.json")
+    reason = "the weight from Oslo to Brest would be 40 to 90 t, and has to be {min} to {max} t"
+    expect revise_to(min, max) == said("Refused.\n  {reason}", exit_code: 3)
+    expect read_file("v/plan.json") == before
+
+    expect run_command("v commit 1 --as ann") == said("Draft 1 is committed.")
+    expect run_command("v commit 2 --as bob") == said("Draft 2 is committed.")
+    expect revise_to(min, max) == said(revised)
+  })
+}
+
+test "limits reports a bad file as init does, or a missing voyage, and changes nothing"
+    with scenarios {
+  file = each("missing", "cargo.csv", "crossed", "empty")
+  with_open_draft(() => {
+    write_file("crossed", first_leg_taking(101, 100))
+    write_file("empty", "")
+    before = read_file("v/plan.json")
+    result = run_command("v limits {file}")
+    expect result.exit_code == 2 and result == run_command("w init {file}")
+    expect read_file("v/plan.json") == before
+    expect run_command("w limits limits.csv")
+      == stopped(1, "w: there's no voyage here. Start one with init")
+  })
+}
+
+test "an earlier build's folder can have its limits revised, and nothing else in it changes"
+    with scenarios {
+  with_voyage(() => {
+    saved = plan_before_amendments.replace("\n", "")
+    write_file("v/plan.json", saved)
+    expect revise_to(0, 96) == said(revised)
+    expect read_file("v/plan.json") == saved.replace(`"max":100.00000`, `"max":96.00000`)
+  })
+}
+
 // These all travel on the first leg, which takes 100 t. At the start, none is aboard.
 table Crate | tonnes: Int {
   coal      | 60

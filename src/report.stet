@@ -2,7 +2,7 @@
 import unicode
 import ./book { Book }
 import ./cargo { Container, Limit, Name, Total, total }
-import ./plan { Answer, Blocker, Obstacle, Range, Unsound }
+import ./plan { Answer, Blocker, Forecast, Obstacle, Range, Unsound }
 
 // A Total may be too large for an Amount, so this places the decimal point itself.
 fn decimal(units: Total) -> Text {
@@ -123,4 +123,9 @@ pub fn answer_text(answer: Answer, ports: [Name]) -> Text {
 
 pub fn amendment_text(answer: Answer, ports: [Name]) -> Text {
   if answer is :granted(number) { "Draft {number} is amended." } else { answer_text(answer, ports) }
+}
+
+pub fn revision_text(misfits: [Forecast], ports: [Name]) -> Text {
+  if misfits.is_empty() { return "The limits are revised." }
+  answer_text(:refused(misfits.map(forecast => Obstacle.outside_limit(forecast))), ports)
 }
