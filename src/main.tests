@@ -1090,6 +1090,116 @@ test "an earlier build's folder can have its limits revised, and nothing else in
   })
 }
 
+test "a waiting command is judged by the new limits at once" with scenarios {
+  (asking, grant) = each(
+    ("draft add-g", "Granted as draft 3."),
+    ("hold add-g", "Granted as draft 3."),
+    ("amend 1 more-c", "Draft 1 is amended."),
+  )
+
+  with_two_drafts(() => {
+    write_change("add-g", "add,G,Oslo,Brest,15,0,0")
+    ann = start_command("v {asking} --as ann --wait 1h")
+    expect ann.wait_for_exit(5s) is none
+
+    // Each would bring the first leg to 105 t at most.
+    expect revise_to(0, 104) == said(revised)
+    expect ann.wait_for_exit(100ms) is none and ann.stdout() == ""
+    expect ann.stderr().contains("has to be 0 to 104 t")
+
+    expect revise_to(0, 105) == said(revised)
+    expect becomes_true(100ms, () => ann.stdout() == "{grant}\n")
+  })
+}
+
+test "a waiting change is refused as soon as the new limits leave it no chance" with scenarios {
+  with_open_draft(() => {
+    bob = start_command("v draft add-d --as bob --wait 1h")
+    expect bob.wait_for_exit(5s) is none
+    expect revise_to(0, 90) == said(revised)
+    expect bob.wait_for_exit(100ms) == 3
+    expect bob.stdout()
+      == "Refused.\n  the weight from Oslo to Brest would be 95 to 115 t, and has to be 0 to 90 t\n"
+  })
+}
+
+test "a session carries on through a revision, and amends under the new limits" with scenarios {
+  with_voyage(() => {
+    ann = start_holding()
+    expect revise_to(0, 90) == said(revised)
+    expect run_command("v status").stdout.contains("Draft 1 (ann), held by a running session")
+    ann.type_text("amend add-d\ncommit\n")
+    expect ann.wait_for_exit(1s) == 0 and has_c()
+    expect ann.stdout().contains("would be 95 t, and has to be 0 to 90 t\n")
+    expect run_command("v status").stdout.contains(" 0 to 90 ")
+  })
+}
+
+test "a session's draft holds up a revision only while the session runs" with scenarios {
+  with_voyage(() => {
+    ann = start_holding()
+    expect revise_to(0, 70).exit_code == 3
+    ann.signal(:kill)
+    expect revise_to(0, 70) == said(revised)
+    expect run_command("v commit 1 --as ann") == stopped(1, "draft 1 has already been dropped")
+  })
+}
+
+test "limits that are slow to come hold up nobody, and meet the plan as it then is" with scenarios {
+  (max, exit_code) = each((89, 3), (90, 0))
+  with_voyage(() => {
+    slow = start_command("v limits -")
+    expect slow.wait_for_exit(5s) is none
+    expect revise_to(0, 95) == said(revised)
+    expect run_command("v draft add-c --as ann") == said("Granted as draft 1.")
+
+    slow.type_text(first_leg_taking(0, max))
+    slow.close_input()
+    expect slow.wait_for_exit(1s) == exit_code
+    expect run_command("v status").stdout.contains(" 0 to {if exit_code == 0 { max } else { 95 }} ")
+    expect run_command("v commit 1 --as ann") == said("Draft 1 is committed.")
+  })
+}
+
+test "new limits never reach a voyage that was started while they were being read" with scenarios {
+  start = each("limits.csv cargo.csv", "other.csv")
+  with_voyage(() => {
+    slow = start_command("v limits -")
+    expect slow.wait_for_exit(5s) is none
+    write_file("other.csv", limits_sheet.replace("Oslo", "Bergen"))
+    remove_file("v/plan.json")
+    expect run_command("v init {start}").exit_code == 0
+    before = read_file("v/plan.json")
+
+    slow.type_text(first_leg_taking(0, 200))
+    slow.close_input()
+    expect slow.wait_for_exit(1s) == 1 and slow.stdout() == ""
+    expect slow.stderr() == "margins: v: the voyage was replaced while this command ran\n"
+    expect read_file("v/plan.json") == before
+  })
+}
+
+test "whatever fails, a revision is made whole or not at all" with scenarios {
+  with_open_draft(() => {
+    write_limits("new", "Oslo,Brest,1,90,-400,400,-40,40\nBrest,Cadiz,2,99,-600,600,-60,60")
+    check_all_or_nothing("v limits new", reads: ["v status", "v cargo"])
+  })
+}
+
+test "a revision and another command at once act as if one went after the other" with scenarios {
+  revision = "v limits tight"
+  other =
+    each(Move.all.map(move => copy move.arguments) + ["v amend 1 add-d --as ann", "v limits roomy"])
+
+  (first, second) = if each(false, true) { (revision, other) } else { (other, revision) }
+  with_open_draft(() => {
+    // These fit ann's draft, but not if it's amended, or if another is granted first.
+    write_file("tight", first_leg_taking(70, 90))
+    write_file("roomy", first_leg_taking(0, 200))
+    check_concurrent(first, second, reads: ["v status"])
+  })
+}
+
 // These all travel on the first leg, which takes 100 t. At the start, none is aboard.
 table Crate | tonnes: Int {
   coal      | 60
