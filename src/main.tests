@@ -1200,7 +1200,7 @@ test "a revision and another command at once act as if one went after the other"
   })
 }
 
-// These all travel on the first leg, which takes 100 t. At the start, none is aboard.
+// These all travel on the first leg, which at the start takes 100 t, and has none aboard.
 table Crate | tonnes: Int {
   coal      | 60
   fish      | 40
@@ -1208,10 +1208,14 @@ table Crate | tonnes: Int {
   wool      | 11
 }
 
+// All of the crates together weigh 141 t.
+type Capacity = Int where 0 <= it <= 150
+
 type Step =
   | ask(Crate, is_removal: Bool, in_session: Bool)
   | amend(which: u8, Crate, is_removal: Bool, in_session: Bool)
   | decide(which: u8, Outcome)
+  | revise(Capacity)
   | kill_session(which: u8)
   | delete_lock_file
   | cut_power
@@ -1221,20 +1225,31 @@ type Steps = List<Step> where it.size <= 16
 data OpenDraft { number: Int, crate: Crate, is_removal: Bool, session: HostProcess? }
 
 // What the planners have been told so far.
-data Told { aboard: List<Crate> = [], open: List<OpenDraft> = [], granted: Int = 0 }
+data Told {
+  aboard: List<Crate> = [],
+  open: List<OpenDraft> = [],
+  granted: Int = 0,
+  capacity: Capacity = 100,
+}
 
 fn after(aboard: [Crate], crate: Crate, is_removal: Bool) -> List<Crate> {
   Crate.all.filter(other => if other == crate { not is_removal } else { aboard.has(other) })
 }
 
-fn Told.exit_code_for(self, crate: Crate, is_removal: Bool) -> Int {
+fn Told.mixes(self) -> List<List<Crate>> {
   var mixes: List<List<Crate>> = [@aboard]
   for draft in @open {
     mixes = mixes + mixes.map(aboard => after(aboard, draft.crate, draft.is_removal))
   }
 
+  mixes
+}
+
+fn Told.exit_code_for(self, crate: Crate, is_removal: Bool) -> Int {
+  mixes = @mixes()
   admitting = mixes.count(aboard => {
-    aboard.has(crate) == is_removal and after(aboard, crate, is_removal).sum(it => it.tonnes) <= 100
+    aboard.has(crate) == is_removal
+      and after(aboard, crate, is_removal).sum(it => it.tonnes) <= @capacity
   })
 
   if admitting == mixes.size { 0 } else if admitting == 0 { 3 } else { 4 }
@@ -1298,6 +1313,12 @@ fn Told.decide(edit self, at: Int, outcome: Outcome) {
   if outcome is :committed { @aboard = after(@aboard, draft.crate, draft.is_removal) }
 }
 
+fn Told.revise(edit self, capacity: Capacity) {
+  fits = @mixes().all(aboard => aboard.sum(it => it.tonnes) <= capacity)
+  expect revise_to(0, capacity).exit_code == if fits { 0 } else { 3 }
+  if fits { @capacity = capacity }
+}
+
 fn Told.follow(edit self, step: Step) {
   match step {
     :ask(crate, is_removal, in_session) => @ask(crate, is_removal, in_session)
@@ -1305,6 +1326,7 @@ fn Told.follow(edit self, step: Step) {
       @amend(Int(which) % @open.size, crate, is_removal, in_session)
     }
     :decide(which, outcome) => if not @open.is_empty() { @decide(Int(which) % @open.size, outcome) }
+    :revise(capacity) => @revise(capacity)
     :kill_session(which) => {
       held = @open.filter(draft => draft.session is not none)
       if held.is_empty() { return }
@@ -1338,6 +1360,9 @@ test "whatever happens, the folder has just what the planners were told" (steps:
         == told.aboard.map(crate => "{crate.name},Oslo,Brest,{crate.tonnes},0,0")
 
       status = run_command("v status").stdout
+      limits = if told.capacity == 0 { "0" } else { "0 to {told.capacity}" }
+      expect status.lines()[1].split_text("  ").filter(cell => not cell.is_blank())[4].trim()
+        == limits
       expect status.lines().filter(line => line.starts_with("Draft ")).map(line => copy line)
         == told.open.map(draft => {
           note = if draft.session is none { "" } else { ", held by a running session" }
