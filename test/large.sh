@@ -25,6 +25,8 @@ awk 'BEGIN { print "action,container"; for (n = 0; n < 50000; n++) print "remove
 "$PROGRAM" v draft less.csv --as ann
 "$PROGRAM" v draft more.csv --as bob | grep -x 'Wait for draft 1.'
 [ "$("$PROGRAM" v status | grep -c '^  remove ')" = 50000 ]
+sed s/,2000000,/,1999999,/ limits.csv | "$PROGRAM" v limits - | grep -x 'Refused.'
+sed s/,9000000$/,9000001/ limits.csv | "$PROGRAM" v limits - | grep -x 'The limits are revised.'
 "$PROGRAM" v show 1 > shown.csv
 [ "$(grep -c '^remove,' shown.csv)" = 50000 ]
 tail -n +2 more.csv | cat shown.csv - | "$PROGRAM" v amend 1 - --as ann
