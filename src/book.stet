@@ -258,6 +258,15 @@ pub fn Book.amend(edit self, draft: Draft, change: Change) -> Answer {
 pub fn Book.revise(edit self, limits: [Limit]) -> List<Forecast> {
   require limits.all(limit => limit.leg + 1 < @ports.size)
 
+  claim result == (old @plan).misfits_under(limits)
+  claim if result.is_empty() { @plan.limits == limits } else { self == old self }
+  claim @voyage == old @voyage and @ports == old @ports
+  claim @holds == old @holds and @closed == old @closed
+  claim @plan.drafts == old @plan.drafts and @plan.granted == old @plan.granted
+  claim every container: Container {
+    times_aboard(@plan, container) == times_aboard(old @plan, container)
+  }
+
   @plan.revise(limits)
 }
 

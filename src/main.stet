@@ -217,8 +217,15 @@ fn read_revision(place: Path, name: Str, file: Path?) -> Revision {
 }
 
 fn revise(place: Path, request: Revision) -> Exit {
+  claim before Console.print(_) { folder.update returned _ }
+
   misfits = folder.update(place, (edit book) => {
+    claim if old book.voyage != request.voyage { fails and book == old book }
+    claim if succeeds and result.is_empty() { book.plan.limits == request.limits }
+
     if book.voyage != request.voyage or book.ports != request.ports { fail FolderError.replaced }
+
+    // allow(slow-guard): one pass over the limits is little beside saving the plan.
     book.revise(request.limits)
   })
 

@@ -3,8 +3,9 @@ part of plan
 
 pub data Decision { number: Int, planner: Name, outcome: Outcome }
 
-// Any drafts may be settled meanwhile, in any order and either way, but no new one is granted.
-// This is only here to be proved, since a claim can't call `settle` itself.
+// Any drafts may be settled meanwhile, in any order and either way, but no new one is granted, and
+// the limits aren't revised. This is only here to be proved, since a claim can't call `settle`
+// itself.
 pub fn a_wait_ends_with_its_drafts(take plan: Plan, change: Change, decisions: [Decision]) -> Bool {
   claim result
 
