@@ -38,6 +38,11 @@ Draft 2 (bob)
   add FISH1, 24.5 t, Oslo to Cadiz
 $ margins voyage show 2 | sed s/24.5/23.5/ | margins voyage amend 2 - --as bob
 Draft 2 is amended.
+$ sed s/,100,/,80,/ limits.csv | margins voyage limits -
+Refused.
+  the weight from Oslo to Brest would be 60 to 83.5 t, and has to be 0 to 80 t
+$ sed s/,100,/,90,/ limits.csv | margins voyage limits -
+The limits are revised.
 ```
 
 "With drafts" runs from the lowest total that the open drafts could produce to the highest, and
@@ -50,6 +55,7 @@ Each is `margins FOLDER COMMAND`. The planner is `--as NAME`, or else `$USER`.
 | Command | What it does |
 |-|-|
 | `init LIMITS [CARGO]` | Starts a voyage, with any cargo that it already has. |
+| `limits LIMITS` | Replaces the voyage's limits, and needs no planner. LIMITS may be `-`, and has to have just the voyage's legs, in their order. It's refused unless the cargo fits whichever open drafts are committed, so a draft that's in the way has to be settled or amended first. Drafts and sessions carry on, and waiting commands are judged again at once. |
 | `draft CHANGE` | Asks for room for a change, which may be `-` for standard input. A granted draft stays open until it's committed or dropped, even across a restart. |
 | `hold CHANGE` | The same, as a session that then waits for you to type `commit` or `drop`. If the session ends first, even by `kill -9` or a power cut, the draft is dropped. Until then, you can type `amend FILE`, where the rest of the line is the file's name, or amend the draft from another terminal. |
 | `amend NUMBER CHANGE` | Replaces your open draft's whole change, which may be `-`. It's judged as if that draft weren't open, and unless it's granted, the draft keeps its old change and its room. |
@@ -98,8 +104,8 @@ These hold for every plan that the program works on, including one read back fro
   its containers, and only then. It's refused only if no mix would let it through.
 - **Waits.** A wait names at least one draft, and just those that have one of the change's
   containers or move a total that's in doubt. Once they're closed, either way and in any order, the
-  change is granted or refused, provided that no draft or amendment has been granted meanwhile. For
-  an amendment that waits, that last part is only tested.
+  change is granted or refused, provided that no draft, amendment or revision of the limits has been
+  granted meanwhile. For an amendment that waits, that last part is only tested.
 - **Amendments.** An amendment gets the answer that a new draft would get if that one draft had been
   dropped. A grant gives the draft just the new change, and keeps its number, its planner, its place
   and its session. It uses up no number, leaves the other drafts and the committed cargo alone, and
@@ -107,6 +113,11 @@ These hold for every plan that the program works on, including one read back fro
 - **Older requests.** An amendment is judged only if its draft is open, and is just as it was when
   the request noted it. A granted amendment leaves the draft unlike any earlier revision, even if
   the change is the same. Noting the draft at the start of the command is only tested.
+- **Revisions.** New limits are taken if every mix fits them, and only then. They replace all of
+  the old ones, and the committed cargo, the drafts, their numbers and their sessions stay as they
+  were. A refusal changes nothing, and gives just the totals that some mix would break, in the new
+  limits' order, each with its lowest and highest value. That the new limits cover every leg is
+  checked as their file is read, which is only tested.
 - **Commits.** The plan never turns down a planner's commit or drop of their own open draft. A
   commit puts aboard just the containers that the draft adds, and takes off just those that it
   removes. A drop leaves the cargo alone, and neither touches another draft. The list that `cargo`
@@ -115,13 +126,13 @@ These hold for every plan that the program works on, including one read back fro
   succeeds and changes nothing, and asking for the other one fails. A session is only ever tied to
   an open draft. When ended sessions are cleared away, no other draft goes, and the cargo stays as
   it is.
-- **Replaced plans.** A change or an amendment is put only to a plan with the id of the voyage that
-  it was read against. A session amends, or reports a commit or a drop of, only a draft that's on
-  record as its own.
+- **Replaced plans.** A change, an amendment or a revision is put only to a plan with the id of the
+  voyage that it was read against. A session amends, or reports a commit or a drop of, only a draft
+  that's on record as its own.
 - **Saving.** The text that's saved reads back as the same voyage. `draft`, `hold`, `amend`,
-  `commit` and `drop` take an exclusive lock before they read the plan to change it. They report a
-  grant, an amendment, a commit or a drop only after a durable save or a sync has succeeded. Just
-  looking at the plan doesn't take that lock.
+  `commit`, `drop` and `limits` take an exclusive lock before they read the plan to change it. They
+  report a grant, an amendment, a commit, a drop or a revision only after a durable save or a sync
+  has succeeded. Just looking at the plan doesn't take that lock.
 
 The proofs are about calls that finish. Closing a draft in memory is also proved never to crash, but
 nothing is proved about running out of memory or time. They stop at the calls to the operating
@@ -139,8 +150,8 @@ system.
   seen by looking during a change, and waking a planner who waits. These run on a simulated machine
   with races, kills, power cuts, a failing disk, a deleted lock file and a replaced plan, where
   generated runs of commands are compared with what the planners were told. The built program is
-  also run with 40 planners at once, a killed session, a deleted lock file, a copied folder, and ten
-  amendments of one draft at once.
+  also run with 40 planners at once, a killed session, a deleted lock file, a copied folder, ten
+  amendments of one draft at once, and revisions that race with grants and commits.
 - **Size.** A voyage of 30 legs and 100,000 containers took under a second for each command.
 
 Separate accounts and network file systems haven't been tried.
@@ -150,7 +161,7 @@ Separate accounts and network file systems haven't been tried.
 - A saved plan is checked against its limits, its ports and its record of drafts each time that it's
   read, and a damaged one is reported. That check is proved to pass just the plans that keep those
   rules, so it can't notice an edit that keeps them.
-- A change is checked against the voyage's id and ports before it's judged, and a session checks
-  that a draft is its own before it amends or closes it. If the plan was replaced, the command
-  fails.
+- A change or a revision is checked against the voyage's id and ports before it's judged, and a
+  session checks that a draft is its own before it amends or closes it. If the plan was replaced,
+  the command fails.
 - An amendment's draft is compared with the one that it began with each time that it's judged.
