@@ -91,7 +91,9 @@ They're CSV, and [example/](example) has one of each.
 ## What's proved
 
 These hold for every plan that the program works on, including one read back from the folder. A
-*mix* is one way for the open drafts to end, with each of them committed or dropped.
+*mix* is one way for the open drafts to end, with each of them committed or dropped. The proofs take
+the limits as they're given, so it's only tested that every leg gets its limits from your file. They
+tell containers apart by their exact names, so `PAPER1` and `paper1` are two containers.
 
 - **Limits.** For any mix, the cargo is within every limit, and has no container twice. Some mix
   reaches each lowest and highest total, so no room is kept for nothing.
@@ -105,19 +107,18 @@ These hold for every plan that the program works on, including one read back fro
 - **Waits.** A wait names at least one draft, and just those that have one of the change's
   containers or move a total that's in doubt. Once they're closed, either way and in any order, the
   change is granted or refused, provided that no draft, amendment or revision of the limits has been
-  granted meanwhile. For an amendment that waits, that last part is only tested.
+  granted meanwhile. That an amendment's wait ends in this way is only tested.
 - **Amendments.** An amendment gets the answer that a new draft would get if that one draft had been
   dropped. A grant gives the draft just the new change, and keeps its number, its planner, its place
   and its session. It uses up no number, leaves the other drafts and the committed cargo alone, and
   gives others no more room than a drop would. Any other answer changes nothing.
-- **Older requests.** An amendment is judged only if its draft is open, and is just as it was when
-  the request noted it. A granted amendment leaves the draft unlike any earlier revision, even if
-  the change is the same. Noting the draft at the start of the command is only tested.
+- **Older requests.** An amendment fails if its draft has been closed or amended since the command
+  read that draft, even by an amendment that left the change the same. That the command reads the
+  draft first, before your change, is only tested.
 - **Revisions.** New limits are taken if every mix fits them, and only then. They replace all of
   the old ones, and the committed cargo, the drafts, their numbers and their sessions stay as they
   were. A refusal changes nothing, and gives just the totals that some mix would break, in the new
-  limits' order, each with its lowest and highest value. That the new limits cover every leg is
-  checked as their file is read, which is only tested.
+  limits' order, each with its lowest and highest value.
 - **Commits.** The plan never turns down a planner's commit or drop of their own open draft. A
   commit puts aboard just the containers that the draft adds, and takes off just those that it
   removes. A drop leaves the cargo alone, and neither touches another draft. The list that `cargo`
@@ -126,13 +127,18 @@ These hold for every plan that the program works on, including one read back fro
   succeeds and changes nothing, and asking for the other one fails. A session is only ever tied to
   an open draft. When ended sessions are cleared away, no other draft goes, and the cargo stays as
   it is.
-- **Replaced plans.** A change, an amendment or a revision is put only to a plan with the id of the
-  voyage that it was read against. A session amends, or reports a commit or a drop of, only a draft
-  that's on record as its own.
+- **Replaced plans.** A change, an amendment or a revision fails if, when its turn at the folder
+  begins, the voyage there isn't the one that its file was read against. A session amends, commits
+  or drops only a draft that's then on record as its own.
 - **Saving.** The text that's saved reads back as the same voyage. `draft`, `hold`, `amend`,
-  `commit`, `drop` and `limits` take an exclusive lock before they read the plan to change it. They
-  report a grant, an amendment, a commit, a drop or a revision only after a durable save or a sync
-  has succeeded. Just looking at the plan doesn't take that lock.
+  `commit`, `drop` and `limits` take an exclusive lock before they read the plan to change it, and
+  report success only after a save or a flush to disk has succeeded. That the save has your change
+  in it, and that the lock is kept until then, are only tested.
+
+Neither of those last two covers a folder that's moved, deleted or replaced *during* a command's
+turn. The command can then overwrite whatever voyage has taken the folder's name, and still report
+success. That's bug 1 in [REVIEWS.md](REVIEWS.md). Until it's fixed, let running commands finish
+before you replace a folder, or give the new voyage a folder with another name.
 
 The proofs are about calls that finish. Closing a draft in memory is also proved never to crash, but
 nothing is proved about running out of memory or time. They stop at the calls to the operating
@@ -140,18 +146,20 @@ system.
 
 ## What's only tested
 
-- **Input and output.** That's reading the CSV files and the command line, passing what was read to
-  the proved code, and all that's printed, including exit codes. The reasons for a refusal and the
-  totals that are in doubt are compared with a model that tries every mix.
+- **Input and output.** That's reading the CSV files and the command line, passing the right
+  change, voyage and session to the proved code, and all that's printed, including exit codes. The
+  reasons for a refusal and the totals that are in doubt are compared with a model that tries every
+  mix.
 - **Who amends.** That's refusing to amend a colleague's draft, and keeping a session going after an
   amendment that fails.
-- **The folder.** That covers `init` and its giving each voyage a new id, locking the right folder
-  until the save is done, saving whatever has changed, telling whether a session is running, what's
-  seen by looking during a change, and waking a planner who waits. These run on a simulated machine
-  with races, kills, power cuts, a failing disk, a deleted lock file and a replaced plan, where
-  generated runs of commands are compared with what the planners were told. The built program is
-  also run with 40 planners at once, a killed session, a deleted lock file, a copied folder, ten
-  amendments of one draft at once, and revisions that race with grants and commits.
+- **The folder.** That covers `init` and its giving each voyage a new id, locking the folder until
+  the save is done, saving whatever has changed, telling whether a session is running, and waking a
+  planner who waits. It also covers `status`, `cargo` and `show` holding nobody up, and what they
+  see during a change. These run on a simulated machine with races, kills, power cuts, a failing
+  disk, a deleted lock file and a replaced plan, where generated runs of commands are compared with
+  what the planners were told. The built program is also run with 40 planners at once, a killed
+  session, a deleted lock file, a copied folder, ten amendments of one draft at once, and revisions
+  that race with grants and commits.
 - **Size.** A voyage of 30 legs and 100,000 containers took under a second for each command.
 
 Separate accounts and network file systems haven't been tried.
@@ -162,6 +170,6 @@ Separate accounts and network file systems haven't been tried.
   read, and a damaged one is reported. That check is proved to pass just the plans that keep those
   rules, so it can't notice an edit that keeps them.
 - A change or a revision is checked against the voyage's id and ports before it's judged, and a
-  session checks that a draft is its own before it amends or closes it. If the plan was replaced,
-  the command fails.
+  session checks that a draft is its own before it amends or closes it. If the plan was replaced
+  before the command's turn began, the command fails.
 - An amendment's draft is compared with the one that it began with each time that it's judged.
