@@ -84,3 +84,81 @@ No other bug was found. All of this was on the built program.
   waiting, where a commit took about a second at most.
 
 Separate accounts, network file systems and real power cuts weren't tried.
+
+## 2027-01-09, second review, of c4be476
+
+The code hasn't changed since the review above, so its bugs 1 and 2 are still open.
+
+### Bugs
+All three are minor, and each reports a failure. The steps are for a copy of example/, after
+`margins v init limits.csv cargo.csv`.
+
+**3. A session loses its draft if plan.json is missing for a moment.** This is like bug 2, but it
+also hits `amend`. Start `margins v hold less-paper.csv --as ann`, and once it's granted, run
+`mv v/plan.json v/aside`, as an editor or a restore may. Type `amend less-paper.csv` or `commit`, and
+then move the file back.
+
+- *Right:* it keeps its draft and asks again. Rule 7 says that amending never costs me my room, and
+  NOTES.md says that a session that can't save a commit keeps its draft.
+- *Seen:* it says "there's no voyage here. Start one with init", and exits with 1. With the plan
+  back, `commit 1` says "draft 1 has already been dropped".
+
+**4. Nothing can be changed through a folder name that ends in `/.`.** Run
+`margins v draft less-paper.csv --as ann`, and then `margins v/. commit 1 --as ann`. A script gets
+such a name from `"$PWD/$folder"` when the folder is `.`.
+
+- *Right:* "Draft 1 is committed." It's the same folder, and `status`, `cargo` and `show` accept it.
+- *Seen:* exit code 1, and "(an invalid path, such as one with a name that's empty, . or .., or
+  contains a slash): the path or the operation is invalid". `init`, `draft`, `hold`, `amend`, `drop`
+  and `limits` do the same. `.`, `./`, `..` and `v/` all work.
+
+**5. A command whose answer can't be written exits with 101.** Run
+`margins v draft less-paper.csv --as ann > /dev/full`, which is like logging to a full disk.
+
+- *Right:* one of README.md's exit codes, which has 1 for "any other failure". `status > /dev/full`
+  exits with 1.
+- *Seen:* "The program couldn't write its standard output.", and 101. The draft was granted, so
+  asking again is told to wait for it. `init`, `limits` and `commit` also exit with 101.
+
+### For the owner to decide
+Each of these was seen, could hurt a user, and isn't in the list above.
+
+- **A move that waited undoes a colleague's correction of the same container.** Ann's draft removes
+  STEEL1 and adds it at 40 t instead of 30. Bob's change moves it a metre forward, so it repeats the
+  30 t, and with `--wait` he's told "draft 1 (ann) also has STEEL1". When Ann commits, he's granted
+  with no warning. After his commit the plan has 30 t again, so 10 t aboard isn't counted.
+- **A session may commit a change that its planner has replaced.** A backup was taken after the
+  grant, and restored after "Draft 1 is amended." `commit` then committed the old change, and
+  reported success. Piping in `amend typo.csv` and `commit` also commits the old change, and exits 0.
+- **After a disk error, a commit that was reported as failed may have been made.** When the last
+  flush failed, a session gave the error and asked again, but `drop` then said "already been
+  committed". NOTES.md warns of this only for `draft`, `amend` and `limits`, and says that the
+  session keeps its draft. After the same error in a session's `amend`, `commit` made the new change.
+- **An older amendment often beats a newer one,** if both are waiting: 6 times in 10. The newer one
+  says that it failed, as NOTES.md allows, but rule 8 reads as if it would win.
+- **Renaming the folder ends its sessions' drafts.** After `mv v w`, the draft still shows as held in
+  `w`, but typing `commit` says "there's no voyage here", and it's dropped.
+- **`--wait` fails if the kernel has no file watches left,** with "too many files are open", even
+  for a change that would be granted at once.
+- **The earliest builds can't share a folder with this one, even if nobody amends.** Once this build
+  had saved the plan, sessions of fea2d20 and 6aaa70c called it damaged, and lost their drafts.
+  README.md says to upgrade everyone only "before anyone amends".
+
+### What else was tried
+No other bug was found. All of this was on the built program.
+
+- About 5,600 runs with one system call made to fail, or the process killed at it, by `strace`, for
+  `draft`, `hold`, `amend`, `commit`, `drop`, `limits` and `status`. No change was half made, none
+  that was confirmed was lost, and a colleague's session could always still commit.
+- About 8,100 sessions from 12 planners at once, with amendments, kills during commits, 1,800
+  requests to revise the limits, and the lock file being deleted. The cargo was what they'd been told.
+- 16,000 generated cargo files, half of them corrupted. Those that were taken were compared with
+  another CSV reader, and differed only in counting a stray byte-order mark as blank.
+- A session on a terminal, with Ctrl-C, Ctrl-D, a hang-up and typing ahead, and 27 odd names for its
+  `amend`. Odd folder names, draft numbers and times, and a link that's re-pointed while a command
+  waits for its turn.
+- Folders from four earlier builds, with their sessions and waiters still running.
+- Moving 100,000 containers in one change, beside 5,000 open and 200,000 closed drafts. Also 20,000
+  legs, 3 million containers, 16,384 columns and a million blank rows. None took over 2 s.
+
+Separate accounts, network file systems and real power cuts still haven't been tried.
