@@ -1412,3 +1412,33 @@ test "a session whose plan was replaced changes nothing, and reports no outcome"
     expect run_command("v status") == before
   })
 }
+
+test "every command takes another spelling of the folder's name as the plain one" with scenarios {
+  name = each("w/.", "./w/.", "w//.", "w/./.", "w/./", "w/")
+  with_voyage(() => {
+    write_file("tight", first_leg_taking(0, 99))
+    commands = [
+      "init limits.csv cargo.csv",
+      "draft add-c",
+      "draft add-d --wait 3s",
+      "amend 1 add-d",
+      "limits tight",
+      "commit 1",
+      "draft remove-b",
+      "show 2",
+      "drop 2",
+      "hold remove-b",
+      "status",
+      "cargo",
+    ]
+
+    for command in commands {
+      typed = "amend remove-b\ncommit\n"
+      usual = run_command("USER=ann plain {command}", input: typed)
+      expect usual.exit_code is 0 | 4
+      expect run_command("USER=ann {name} {command}", input: typed) == usual
+    }
+
+    expect run_command("w status") == run_command("plain status")
+  })
+}
