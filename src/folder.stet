@@ -64,15 +64,16 @@ fn decode(contents: [u8]) -> Book {
 pub proof fn every_book_reads_back(book: Book) { claim decode(encode(book).bytes) == book }
 
 pub fn create(folder: Path, book: Book) {
-  io.make_folders(folder)
-  _lock = io.lock("{folder}/")
+  _lock = io.Folder.open_or_create(folder).lock()
   io.save_new(plan_file(folder), encode(book)) catch io.Error { reason: :exists, .. } {
     fail FolderError.has_voyage
   }
 }
 
 fn lock(folder: Path) -> io.Lock {
-  io.lock("{folder}/") catch io.Error { reason: :missing, .. } { fail FolderError.no_voyage }
+  io.Folder.open_to_edit(folder).lock() catch io.Error { reason: :missing, .. } {
+    fail FolderError.no_voyage
+  }
 }
 
 // Returns the book as it was saved, with any drafts whose sessions have ended since.
@@ -108,7 +109,7 @@ fn drop_abandoned(folder: Path, edit book: Book) {
 
 pub fn read(folder: Path) -> Book {
   // However many planners look, and however slowly, they keep nobody from committing.
-  claim io.lock never called
+  claim io.lock never called and io.Folder.lock never called
 
   loop {
     saved = load(folder)
@@ -120,7 +121,9 @@ pub fn read(folder: Path) -> Book {
 
 // Lets `change` edit the book while other planners wait. If it fails, nothing is saved.
 pub fn update<R: Owned, E>(folder: Path, change: fn(edit Book) -> R fails E) -> R {
-  claim before load(_) { last io.lock(_, _, shared) returned _ and not shared } except [change]
+  claim before load(_) { last io.Folder.lock(_, _, shared) returned _ and not shared } except [
+    change,
+  ]
 
   // Nothing is returned that a power cut could take back.
   claim if succeeds { io.save returned _ or io.sync returned _ }

@@ -11,7 +11,7 @@ import ./sessions { SessionId }
 import ./sheets { BadSheet }
 
 // Nothing writes to the folder without taking its turn, except to make the sessions' empty file.
-claim never uses files except [files.read, io.lock, folder.create, folder.update, sessions.begin]
+claim never uses files except [files.read, folder.create, folder.update, sessions.begin]
 
 // Lets planners hold draft cargo changes that are safe whichever of them are kept.
 data Options {
