@@ -1442,3 +1442,23 @@ test "every command takes another spelling of the folder's name as the plain one
     expect run_command("w status") == run_command("plain status")
   })
 }
+
+fn move_folder(from: Str, to: Str) {
+  main_host().run_function(() => io.rename("./{from}", "./{to}") catch e { panic("{e}") })
+}
+
+test "a commit that's suspended during its turn leaves a new voyage alone" with scenarios {
+  with_open_draft(() => {
+    ann = start_suspended("v commit 1 --as ann")
+    move_folder("v", "old")
+    for command in ["init limits.csv cargo.csv", "draft remove-b --as bob", "commit 1 --as bob"] {
+      expect run_command("v {command}").exit_code == 0
+    }
+
+    new_voyage = read_file("v/plan.json")
+    ann.signal(:cont)
+    expect ann.wait_for_exit(1s) == 0
+    expect read_file("v/plan.json") == new_voyage
+    expect run_command("old cargo").stdout == cargo_sheet + "C,Oslo,Cadiz,20,0,0\n"
+  })
+}
