@@ -121,6 +121,17 @@ pub fn read(folder: Path) -> Book {
 
 // Lets `change` edit the book while other planners wait. If it fails, nothing is saved.
 pub fn update<R: Owned, E>(folder: Path, change: fn(edit Book) -> R fails E) -> R {
+  // It opens one folder, and writes to no other, whatever becomes of the name.
+  claim io.Folder.open_to_edit.calls.size <= 1 except [change]
+  claim never uses files except [
+    files.read,
+    change,
+    io.Folder.open_to_edit,
+    io.Folder.lock,
+    io.Folder.save_with,
+    io.Folder.sync,
+  ]
+
   claim before load(_) { last io.Folder.lock(_, _, shared) returned _ and not shared } except [
     change,
   ]

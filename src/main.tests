@@ -1,4 +1,6 @@
 // These tests run the real main on a simulated machine.
+import file_details
+import sim
 import server/scenarios {
   CommandResult, HostProcess, becomes_true, main_host, check_all_or_nothing, check_concurrent,
   read_file, remove_file, run_command, start_command, write_file,
@@ -1443,14 +1445,14 @@ test "every command takes another spelling of the folder's name as the plain one
   })
 }
 
-fn move_folder(from: Str, to: Str) {
-  main_host().run_function(() => io.rename("./{from}", "./{to}") catch e { panic("{e}") })
+fn rearrange(change: fn() fails io.Error) {
+  main_host().run_function(() => change() catch e { panic("{e}") })
 }
 
 test "a commit that's suspended during its turn leaves a new voyage alone" with scenarios {
   with_open_draft(() => {
     ann = start_suspended("v commit 1 --as ann")
-    move_folder("v", "old")
+    rearrange(() => io.rename("v", "old"))
     for command in ["init limits.csv cargo.csv", "draft remove-b --as bob", "commit 1 --as bob"] {
       expect run_command("v {command}").exit_code == 0
     }
@@ -1460,5 +1462,113 @@ test "a commit that's suspended during its turn leaves a new voyage alone" with 
     expect ann.wait_for_exit(1s) == 0
     expect read_file("v/plan.json") == new_voyage
     expect run_command("old cargo").stdout == cargo_sheet + "C,Oslo,Cadiz,20,0,0\n"
+  })
+}
+
+// Ways for the voyage in the folder `new` to take the name v. All but `deleted` leave v's in `old`.
+type Takeover = moved | deleted | relinked
+
+fn take_over(takeover: Takeover) {
+  rearrange(() => match takeover {
+    :moved => {
+      io.rename("v", "old")
+      io.rename("new", "v")
+    }
+    :deleted => {
+      io.remove_tree("v")
+      io.rename("new", "v")
+    }
+    :relinked => {
+      io.remove("v")
+      file_details.make_symlink("new", "v")
+    }
+  })
+}
+
+// Starts a voyage in `new`. Its ports and its draft 1 differ from v's, so none of ann's commands
+// could change it, even one that came late enough to read it.
+fn start_other_voyage() {
+  write_file("other.csv", limits_sheet.replace("Oslo", "Bergen"))
+  write_change("bergen", "add,G,Bergen,Brest,1,0,0")
+  expect run_command("new init other.csv").exit_code == 0
+  expect run_command("new draft bergen --as bob").exit_code == 0
+}
+
+// Each of these makes a change that `status` shows, if ann's draft 1 would add C.
+const changing_commands: List<Text> = [
+  "commit 1",
+  "drop 1",
+  "draft add-e",
+  "hold add-e",
+  "amend 1 add-e",
+  "limits roomy",
+]
+
+const most_file_operations = 90
+
+test "wherever a command is held up, it changes no voyage but the one that it read" with scenarios {
+  (command, takeover) = (each(changing_commands), each(Takeover.all))
+  operation = each(1..=most_file_operations)
+  with_open_draft(() => {
+    write_file("roomy", first_leg_taking(0, 200))
+    start_other_voyage()
+    if takeover is :relinked {
+      rearrange(() => {
+        io.rename("v", "old")
+        file_details.make_symlink("old", "v")
+      })
+    }
+
+    // This session has no lock in the new folder, and mustn't be taken to have ended in the old.
+    cy = start_command("v hold remove-b --as cy")
+    expect becomes_true(1s, () => cy.stdout() == "Granted as draft 2.\n")
+
+    // `read_file` follows no link.
+    (old_from, new_to) = if takeover is :relinked { ("old", "new") } else { ("v", "v") }
+    (before, new_voyage) = (read_file("{old_from}/plan.json"), read_file("new/plan.json"))
+    (result, paused) = sim.pause_at_file_operation(
+      operation,
+      1m,
+      () => run_command("v {command} --as ann", input: "commit\n"),
+      _ => take_over(takeover),
+    )
+
+    if paused is none { return }
+    expect operation < most_file_operations  // So no operation was left out.
+    expect read_file("{new_to}/plan.json") == new_voyage and read_file("{new_to}/sessions") is none
+
+    // Only a command that read the new voyage can find a mistake in its file.
+    expect result.exit_code == 0 or result.exit_code == 1 or result.stderr.contains("on line 2")
+    if takeover is :deleted { return }
+    expect (read_file("old/plan.json") == before) == (result.stdout == "")
+    expect run_command("old status").stdout.contains("Draft 2 (cy), held by a running session")
+  })
+}
+
+test "a command saves nothing over a plan that was put in its folder during its turn"
+    with scenarios {
+  with_open_draft(() => {
+    start_other_voyage()
+    ann = start_suspended("v {each("commit", "drop")} 1 --as ann")
+    plan = each(read_file("new/plan.json"), none)
+    remove_file("v/plan.json")
+    if plan is some(text) { write_file("v/plan.json", text) }
+
+    ann.signal(:cont)
+    expect ann.wait_for_exit(1s) == 1 and ann.stdout() == ""
+    expect read_file("v/plan.json") == plan
+  })
+}
+
+test "plan.json may be a link to another file in the folder, and stays one" with scenarios {
+  with_open_draft(() => {
+    rearrange(() => {
+      io.rename("v/plan.json", "v/voyage-12.json")
+      file_details.make_symlink("voyage-12.json", "v/plan.json")
+    })
+
+    before = read_file("v/voyage-12.json")
+    expect run_command("v commit 1 --as ann") == said("Draft 1 is committed.")
+    expect has_c() and read_file("v/voyage-12.json") != before
   })
 }
