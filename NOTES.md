@@ -23,6 +23,7 @@
    wholly its new one, and can commit.
 8. An older request to amend a draft never overwrites a newer one.
 9. Revising the limits never changes the committed cargo.
+10. A command never changes any voyage but the one that it read.
 
 ## Other rules
 - Balance is trim and list alone. Height, slots, stack weights and hull stress aren't checked. The
@@ -65,8 +66,8 @@
 - A session's `amend FILE` never waits, and takes `-` as a file's name. The session goes on after
   any answer, a bad or missing file, a failure to save, a damaged plan, or another amendment that
   got in first. It fails if its draft is closed or is no longer its own.
-- A session whose locks can't be tested, such as when the file `sessions` can't be read, counts as
-  running. Its draft keeps its room until it's dropped by its number.
+- A session whose locks can't be tested, such as when the file `sessions` can't be read or is a
+  link, counts as running. Its draft keeps its room until it's dropped by its number.
 - A copy of the folder, or a move to another disk, has none of the sessions' locks, so their drafts
   are dropped there. Their planners learn of it when they type `commit` or `amend`.
 - If the voyage is started again, or a backup from before a session's grant is restored, the session
@@ -76,6 +77,12 @@
   again fails, even if the new voyage is just like the old one. So does a waiting `hold` whose
   folder is replaced by a copy, an amendment whose draft is different in a restored backup, and a
   revision whose file is still being read when the voyage is started again.
+- If the folder is moved, or its link is pointed elsewhere, once a command has begun its turn or is
+  waiting for it, the command takes effect in the old folder. If the folder is deleted, it fails.
+- A command fails if it finds, as it saves, that something which took no turn has changed plan.json
+  since it was read. Such a change is still lost if it comes during the last flush to disk.
+- The earliest builds gave a voyage no id. Between turns, two such voyages are told apart only by
+  their ports.
 - An edit to plan.json that keeps the rules, such as a lighter container or an older backup, is
   believed.
 - Planners have to share one machine. On NFS or SMB, two machines could grant the same room, or lose

@@ -134,11 +134,9 @@ tell containers apart by their exact names, so `PAPER1` and `paper1` are two con
   `commit`, `drop` and `limits` take an exclusive lock before they read the plan to change it, and
   report success only after a save or a flush to disk has succeeded. That the save has your change
   in it, and that the lock is kept until then, are only tested.
-
-Neither of those last two covers a folder that's moved, deleted or replaced *during* a command's
-turn. The command can then overwrite whatever voyage has taken the folder's name, and still report
-success. That's bug 1 in [REVIEWS.md](REVIEWS.md). Until it's fixed, let running commands finish
-before you replace a folder, or give the new voyage a folder with another name.
+- **One folder.** A turn opens one folder for writing, and writes nothing by the folder's name, so
+  it can't save into another that has taken that name. That it reads the plan and tests the sessions
+  in that same folder is only tested.
 
 The proofs are about calls that finish. Closing a draft in memory is also proved never to crash, but
 nothing is proved about running out of memory or time. They stop at the calls to the operating
@@ -157,9 +155,10 @@ system.
   planner who waits. It also covers `status`, `cargo` and `show` holding nobody up, and what they
   see during a change. These run on a simulated machine with races, kills, power cuts, a failing
   disk, a deleted lock file and a replaced plan, where generated runs of commands are compared with
-  what the planners were told. The built program is also run with 40 planners at once, a killed
-  session, a deleted lock file, a copied folder, ten amendments of one draft at once, and revisions
-  that race with grants and commits.
+  what the planners were told. The folder is also moved, deleted or relinked at each file operation
+  of each command that takes a turn. The built program is run with 40 planners at once, a killed
+  session, a deleted lock file, a copied folder, a folder that's replaced during a turn, ten
+  amendments of one draft at once, and revisions that race with grants and commits.
 - **Size.** A voyage of 30 legs and 100,000 containers took under a second for each command.
 
 Separate accounts and network file systems haven't been tried.
@@ -172,4 +171,7 @@ Separate accounts and network file systems haven't been tried.
 - A change or a revision is checked against the voyage's id and ports before it's judged, and a
   session checks that a draft is its own before it amends or closes it. If the plan was replaced
   before the command's turn began, the command fails.
+- A save compares plan.json with what was read, and fails if it has changed. A copy or a restore
+  takes no turn, so one that comes just after that check is overwritten. To be safe, run it under
+  `flock FOLDER`.
 - An amendment's draft is compared with the one that it began with each time that it's judged.

@@ -1,5 +1,9 @@
 // A voyage's folder, which planners take turns at by locking it. Everything is in one file that's
 // replaced whole, so a crash leaves, and a reader sees, either the old plan or the new one.
+//
+// The folder's name may pass to another voyage at any moment. So whatever writes opens the folder
+// once, and works through that handle.
+import file_details
 import file_watch
 import io
 import json { Json }
@@ -33,7 +37,7 @@ pub fn FolderError.message(self) -> Text {
   }
 }
 
-fn plan_file(folder: Path) -> Path { "{folder}/plan.json" }
+const plan_name = "plan.json"
 
 fn encode(book: Book) -> Text {
   plan = book.plan
@@ -63,31 +67,27 @@ fn decode(contents: [u8]) -> Book {
 // A book that couldn't be read back would keep its granted drafts from committing.
 pub proof fn every_book_reads_back(book: Book) { claim decode(encode(book).bytes) == book }
 
-pub fn create(folder: Path, book: Book) {
-  _lock = io.Folder.open_or_create(folder).lock()
-  io.save_new(plan_file(folder), encode(book)) catch io.Error { reason: :exists, .. } {
+pub fn create(place: Path, book: Book) {
+  folder = io.Folder.open_or_create(place)
+  _lock = folder.lock()
+  folder.save_new(plan_name, encode(book)) catch io.Error { reason: :exists, .. } {
     fail FolderError.has_voyage
   }
 }
 
-fn lock(folder: Path) -> io.Lock {
-  io.Folder.open_to_edit(folder).lock() catch io.Error { reason: :missing, .. } {
-    fail FolderError.no_voyage
-  }
+// Calls `access`, and takes a missing folder or plan to mean that there's no voyage.
+fn or_no_voyage<T: Owned>(access: fn() -> T fails io.Error) -> T {
+  access() catch io.Error { reason: :missing, .. } { fail FolderError.no_voyage }
 }
+
+pub fn open(place: Path) -> io.Folder { or_no_voyage(() => io.Folder.open_to_edit(place)) }
 
 // Returns the book as it was saved, with any drafts whose sessions have ended since.
-pub fn load(folder: Path) -> Book {
-  contents = io.read(plan_file(folder)) catch io.Error { reason: :missing, .. } {
-    fail FolderError.no_voyage
-  }
-
-  decode(contents)
-}
+pub fn load(place: Path) -> Book { decode(or_no_voyage(() => io.read("{place}/plan.json"))) }
 
 // A session could commit its draft and end after the book was read. So the caller has to lock the
 // folder first, or see afterward that the plan hasn't changed.
-fn drop_abandoned(folder: Path, edit book: Book) {
+fn drop_abandoned(folder: io.Folder, edit book: Book) {
   claim every container: Container {
     times_aboard(book.plan, container) == times_aboard(old book.plan, container)
   }
@@ -107,20 +107,26 @@ fn drop_abandoned(folder: Path, edit book: Book) {
   }
 }
 
-pub fn read(folder: Path) -> Book {
+pub fn read(place: Path) -> Book {
   // However many planners look, and however slowly, they keep nobody from committing.
   claim io.lock never called and io.Folder.lock never called
 
   loop {
-    saved = load(folder)
+    saved = load(place)
     var book = copy saved
-    drop_abandoned(folder, edit book)
-    if book == saved or load(folder) == saved { return book }
+    drop_abandoned(or_no_voyage(() => io.Folder.open_to_read(place)), edit book)
+    if book == saved or load(place) == saved { return book }
   }
 }
 
+// An open folder follows no link, and plan.json may be a link to another file in the folder.
+fn plan_file_in(folder: io.Folder, place: Path) -> Text {
+  is_link = folder.stat(plan_name)?.kind == :link
+  if is_link { file_details.resolve_inside_text(place, plan_name, :follow) } else { plan_name }
+}
+
 // Lets `change` edit the book while other planners wait. If it fails, nothing is saved.
-pub fn update<R: Owned, E>(folder: Path, change: fn(edit Book) -> R fails E) -> R {
+pub fn update<R: Owned, E>(place: Path, change: fn(edit Book) -> R fails E) -> R {
   // It opens one folder, and writes to no other, whatever becomes of the name.
   claim io.Folder.open_to_edit.calls.size <= 1 except [change]
   claim never uses files except [
@@ -132,26 +138,34 @@ pub fn update<R: Owned, E>(folder: Path, change: fn(edit Book) -> R fails E) -> 
     io.Folder.sync,
   ]
 
-  claim before load(_) { last io.Folder.lock(_, _, shared) returned _ and not shared } except [
-    change,
-  ]
+  claim before io.Folder.read(_, _, _) {
+    last io.Folder.lock(_, _, shared) returned _ and not shared
+  } except [change]
 
   // Nothing is returned that a power cut could take back.
-  claim if succeeds { io.save returned _ or io.sync returned _ }
-  claim before io.save(_, _, durable) { durable } except [change]
-  claim if succeeds { io.save never failed } except [change]
+  claim if succeeds { io.Folder.save_with returned _ or io.Folder.sync returned _ }
+  claim before io.Folder.save_with(_, _, _, durable, _) { durable } except [change]
+  claim if succeeds { io.Folder.save_with never failed } except [change]
 
-  _lock = lock(folder)
-  before = load(folder)
+  folder = open(place)
+  _lock = folder.lock()
+  file = or_no_voyage(() => plan_file_in(folder, place))
+  contents = or_no_voyage(() => folder.read(file))
+  before = decode(contents)
   var book = copy before
   drop_abandoned(folder, edit book)
   result = change(edit book)
   if book != before {
-    io.save(plan_file(folder), encode(book))
+    folder.save_with(file, fill: add => {
+      add(encode(book))
+
+      // A restore takes no turn, so look for one as late as can be.
+      if folder.read(file) != contents { fail folder.error(file, :changed) }
+    })
   } else {
     // The run that saved this plan may have been killed before its sync, and the answer rests on
     // it.
-    io.sync(folder)
+    folder.sync()
   }
 
   result
@@ -162,8 +176,8 @@ const poll_interval = 2s
 
 pub type FolderWatch { changes: file_watch.TreeWatch }
 
-pub fn watch(folder: Path) -> FolderWatch {
-  FolderWatch { changes: file_watch.watch_tree(folder, exclude: []) }
+pub fn watch(place: Path) -> FolderWatch {
+  FolderWatch { changes: file_watch.watch_tree(place, exclude: []) }
 }
 
 // Returns when the plan may have changed, a session has closed its lock file, or the time is up.

@@ -7,11 +7,17 @@ import ./cargo { Container, Limit, Name }
 import ./folder { FolderError }
 import ./plan { Answer, Change, Draft, Outcome, Plan }
 import ./report
-import ./sessions { SessionId }
+import ./sessions { Session, SessionId }
 import ./sheets { BadSheet }
 
 // Nothing writes to the folder without taking its turn, except to make the sessions' empty file.
-claim never uses files except [files.read, folder.create, folder.update, sessions.begin]
+claim never uses files except [
+  files.read,
+  folder.open,
+  folder.create,
+  folder.update,
+  sessions.begin,
+]
 
 // Lets planners hold draft cargo changes that are safe whichever of them are kept.
 data Options {
@@ -143,7 +149,9 @@ fn propose(place: Path, request: Request, wait: Duration, session: SessionId?) -
     if book.voyage != request.voyage or book.ports != request.ports { fail FolderError.replaced }
 
     // A copy of the folder has none of the session's locks, so its draft would be dropped at once.
-    if session is some(id) and not sessions.is_running(place, id) { fail FolderError.replaced }
+    if session is some(id) and not sessions.is_running(folder.open(place), id) {
+      fail FolderError.replaced
+    }
 
     // allow(slow-guard): one pass over the change is little beside saving the plan.
     book.propose(request.planner, request.change, session)
@@ -289,8 +297,7 @@ fn amend_held(place: Path, planner: Name, number: Int, name: Str, session: Sessi
   }
 }
 
-fn hold(place: Path, request: Request, wait: Duration) -> Exit {
-  session = sessions.begin(place)
+fn hold(place: Path, request: Request, wait: Duration, session: Session) -> Exit {
   answer = propose(place, request, wait, session.id)
   :granted(number) = answer else return exit_for(answer)
   while ask_planner() is some(reply) {
@@ -324,8 +331,10 @@ fn run(options: Options) -> Exit {
       return exit_for(propose(place, request, patience.wait, session: none))
     }
     :hold(file, patience) => {
-      request = read_request(place, planner_of(options), file.text(), file.path())
-      return hold(place, request, patience.wait)
+      // The folder is opened before the change is read, since its name may pass on meanwhile.
+      (planner, home) = (planner_of(options), folder.open(place))
+      request = read_request(place, planner, file.text(), file.path())
+      return hold(place, request, patience.wait, sessions.begin(home))
     }
     :amend(number, file, patience) => {
       request = read_amendment(place, planner_of(options), number, file.text(), file.path())

@@ -12,34 +12,29 @@ import system
 pub type SessionId = Int where 0 <= it < 1 << 53
 
 // The session lasts until this is dropped.
-pub type Session { pub readonly id: SessionId, folder: io.File, lock_file: io.File }
+pub type Session { pub readonly id: SessionId, folder: io.Folder, lock_file: io.File }
 
-fn lock_path(folder: Path) -> Path { "{folder}/sessions" }
+const lock_name = "sessions"
 
-fn lock_byte(file: io.File, id: SessionId, mode: system.Lock) {
-  if Disk.lock(file.handle, id, 1, mode) is :failed(reason) { fail file.error(reason) }
-}
-
-pub fn begin(folder: Path) -> Session {
-  session = Session {
-    id: Random.below(1 << 53),
-    folder: io.open(folder),
-    lock_file: io.open_to_write(lock_path(folder), durable: false),
-  }
+pub fn begin(take folder: io.Folder) -> Session {
+  id = Random.below(1 << 53)
+  lock_file = folder.open_to_write(lock_name, durable: false)
 
   // A folder can't be opened for writing, which an exclusive lock needs.
-  lock_byte(session.folder, session.id, :shared)
-  lock_byte(session.lock_file, session.id, :exclusive)
-  session
-}
+  if Disk.lock(folder.handle, id, 1, :shared) is :failed(reason) { fail folder.error("", reason) }
+  if Disk.lock(lock_file.handle, id, 1, :exclusive) is :failed(reason) {
+    fail lock_file.error(reason)
+  }
 
-fn is_unlocked(path: Path, id: SessionId) -> Bool {
-  file = io.open(path) catch e { return e.reason is :missing }
-  Disk.is_locked(file.handle, id, 1) is :unlocked
+  Session { id, folder, lock_file }
 }
 
 // A session whose locks can't be tested counts as running. Dropping its draft could lend out room
 // that's in use, and failing would keep everyone else's drafts from committing.
-pub fn is_running(folder: Path, id: SessionId) -> Bool {
-  not (is_unlocked(folder, id) and is_unlocked(lock_path(folder), id))
+//
+// A handle doesn't see its own locks, so `folder` mustn't be the one that a session holds.
+pub fn is_running(folder: io.Folder, id: SessionId) -> Bool {
+  if Disk.is_locked(folder.handle, id, 1) is not :unlocked { return true }
+  lock_file = folder.open(lock_name) catch e { return e.reason is not :missing }
+  Disk.is_locked(lock_file.handle, id, 1) is not :unlocked
 }
