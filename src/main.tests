@@ -1572,3 +1572,23 @@ test "plan.json may be a link to another file in the folder, and stays one" with
     expect has_c() and read_file("v/voyage-12.json") != before
   })
 }
+
+test "ditto marks hide no container" with scenarios {
+  with_voyage(() => {
+    write_file(
+      "ditto.csv",
+      """
+        action,container,from,to,weight,forward,starboard,note
+        add,R1,Oslo,Brest,6,0,0,reefer
+        add,R2,Oslo,Brest,6,0,0,"
+        add,R3,Oslo,Brest,50,0,0,"
+
+        """,
+    )
+
+    before = read_file("v/plan.json")
+    result = run_command(each("v draft ditto.csv --as ann", "w init limits.csv ditto.csv"))
+    expect result.exit_code == 2 and result.stdout == "" and result.stderr.ends_with("on line 3\n")
+    expect read_file("v/plan.json") == before and read_file("w/plan.json") is none
+  })
+}
