@@ -149,6 +149,66 @@ test "what's ignored hides no mistake, and still counts toward its line" {
   }
 }
 
+// What a planner might type in a column that's ignored. A stray quote may pair up with a later one.
+table Note    | cell: Str       | is_closed: Bool {
+  blank       | ""              | true
+  word        | "reefer"        | true
+  comma       | `"wet, late"`   | true
+  doubled     | `""""`          | true
+  ditto       | `"`             | false
+  opening     | `"wet`          | false
+  two_lines   | "\"wet\nlate\"" | false
+  only_breaks | "\"\r\n\""      | false
+  lone_return | "\"wet\rlate\"" | false
+}
+
+type Sheet = voyage | limits | cargo | change
+
+// Returns how many legs or containers were counted.
+fn rows_counted(sheet: Sheet, text: Str) -> Int {
+  match sheet {
+    :voyage => read_voyage(text).ports.size - 1
+    :limits => read_limits(text, ports).size / Measure.all.size
+    :cargo => read_cargo(text, ports).size
+    :change => read_change(text, ports).adds.size
+  }
+}
+
+test "every row of a sheet is counted, or the line where a cell runs on is reported" (
+  sheet: Sheet,
+  notes: [Note; 4],
+  note_column: u8,
+  blank_row: u8,
+  has_returns: Bool,
+) {
+  var rows: List<Text> = if sheet is :voyage | :limits {
+    [legs_header.trim(), "Oslo,Le Havre,0,1,0,1,0,1", "Le Havre,Cadiz,0,1,0,1,0,1"]
+  } else {
+    [change_header.trim(), "add,A,Oslo,Cadiz,6,0,0", "add,B,Oslo,Cadiz,50,0,0"]
+  }
+
+  rows.insert(Int(blank_row) % 4, ",,,,,,,")
+
+  // An empty line comes before each row, so that rows and lines aren't numbered alike.
+  line_end = if has_returns { "\r\n" } else { "\n" }
+  var text = ""
+  for at, row in rows {
+    var cells = row.split(',').map(cell => copy cell)
+    is_blank = row.starts_with(",")
+    note = if is_blank and notes[at].is_closed { Note.blank } else { notes[at] }
+    cells.insert(Int(note_column) % 8, note.cell)
+    text.add(line_end + cells.join(",") + line_end)
+  }
+
+  first_open = notes.find_where(note => not note.is_closed)
+  counted = rows_counted(sheet, text) catch e {
+    expect first_open is some(at) and e.message.contains(", on line {2 * at + 2}")
+    return
+  }
+
+  expect counted == 2 and first_open is none
+}
+
 test "a mistake in a change is reported with its line" {
   expect change_problem("") == "it doesn't add or remove anything"
   expect change_problem("add,A,Oslo,Rome,1,0,0") == "the voyage doesn't call at Rome, on line 2"
