@@ -24,6 +24,7 @@
 8. An older request to amend a draft never overwrites a newer one.
 9. Revising the limits never changes the committed cargo.
 10. A command never changes any voyage but the one that it read.
+11. No row of a file that's accepted goes uncounted, unless it's blank.
 
 ## Other rules
 - Balance is trim and list alone. Height, slots, stack weights and hull stress aren't checked. The
@@ -103,3 +104,6 @@
 - In a CSV file, blank rows, unknown columns, spaces around a cell and the case of headings are
   ignored. But a space outside a cell's quotes is an error, since a stray quote could otherwise
   swallow the rows after it.
+- A line break is a line feed or a carriage return. One in a cell is an error even in a heading or a
+  row that's otherwise blank. It's reported, as a stray quote is, ahead of other kinds of mistake on
+  earlier lines.

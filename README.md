@@ -78,7 +78,10 @@ calls the plan damaged, so upgrade everyone, and end their old sessions, before 
 
 ## Files
 
-They're CSV, and [example/](example) has one of each.
+They're CSV, and [example/](example) has one of each. No cell may have a line break in it, even in a
+column that's ignored, since a note of two lines can't be told from ditto marks (`"`) that hide a
+row. The command exits with 2, and gives the line on which that cell begins. Quoted commas and
+doubled quotes are fine.
 
 - **Limits** have a row for each leg, in sailing order: `from`, `to`, and `min_` and `max_` columns
   for `weight` (tonnes), `trim` and `list` (tonne-metres).
@@ -146,6 +149,7 @@ system.
 
 - **Input and output.** That's reading the CSV files and the command line, passing the right
   change, voyage and session to the proved code, and all that's printed, including exit codes. The
+  rows that are counted are compared with a file's lines, whatever quotes its notes have. The
   reasons for a refusal and the totals that are in doubt are compared with a model that tries every
   mix.
 - **Who amends.** That's refusing to amend a colleague's draft, and keeping a session going after an

@@ -17,12 +17,29 @@ fn read_row<T: csv.Csv + Owned>(row: csv.Reader) -> T {
   }
 }
 
+// Like `reader.next`, but a row has to be on one line, or two stray quotes could make one cell of
+// the rows between them. The first cell that has a line break begins on the line where its row
+// does.
+fn next_line(edit reader: csv.Reader) -> Bool {
+  problem = "a quoted cell has a line break in it"
+  has_row = reader.next() catch e {
+    if e.line > reader.line { fail bad_row(reader, problem) }
+    fail e
+  }
+
+  if has_row and reader.row.any(cell => cell.has('\n') or cell.has('\r')) {
+    fail bad_row(reader, problem)
+  }
+
+  has_row
+}
+
 // Empties the blank rows and the unknown headings, which the reader would otherwise hold to its
 // rules, and puts the other headings in lower case. Each row stays on its line.
 fn tidy(text: Str, columns: [Text]) -> Text {
   var reader = csv.reader(text, ','), writer = csv.Writer.for_programs(',', line_ending: :lf)
   var tidied = "", line = 1
-  while reader.next() {
+  while next_line(edit reader) {
     if reader.row.all(cell => cell.is_blank()) { continue }
     if tidied.is_empty() {
       headings = reader.row.map(cell => cell.trim().lower_ascii())
@@ -31,9 +48,8 @@ fn tidy(text: Str, columns: [Text]) -> Text {
       writer.write_row(reader.row)
     }
 
-    row = writer.take_text()
-    tidied.add("\n".repeat(reader.line - line) + row)
-    line = reader.line + row.count("\n")
+    tidied.add("\n".repeat(reader.line - line) + writer.take_text())
+    line = reader.line + 1
   }
 
   tidied

@@ -106,7 +106,7 @@ table Remark | cell: Str {
   empty      | ""
   note       | "note"
   loud       | " NOTE"
-  two_lines  | "\"wet,\nlate\""
+  quoted     | `"wet, ""late"""`
 }
 
 // Returns the rows as a sheet, with blank rows and unknown columns put in among them.
@@ -139,9 +139,9 @@ test "no blank row or unknown column changes what a sheet says" (clutter: List<C
 }
 
 test "what's ignored hides no mistake, and still counts toward its line" {
-  text = ",,\naction,container,\"long\nnote\"\n \nremove,A,\"wet\r\nlate\"\n\nremove,A,\n"
+  text = ",,\naction,container,\"long, note\"\n \nremove,A,\"wet\"\r\n\nremove,A,\n"
   expect read_change(text, ports) fails BadSheet {
-    message: "an earlier line also says to remove A, on line 8",
+    message: "an earlier line also says to remove A, on line 6",
   }
 
   expect read_change("action,container,Container\nremove,A,B", ports) fails BadSheet {
