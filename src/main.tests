@@ -1592,3 +1592,17 @@ test "ditto marks hide no container" with scenarios {
     expect read_file("v/plan.json") == before and read_file("w/plan.json") is none
   })
 }
+
+test "a session keeps its draft if the plan is cut short when it's told to commit" with scenarios {
+  with_voyage(() => {
+    ann = start_holding()
+    saved = read_file("v/plan.json") else panic("init saves the plan")
+    write_file("v/plan.json", saved[..100])
+    ann.type_text("commit\n")
+    expect ann.wait_for_exit(1s) is none and ann.stderr().contains("margins: plan.json is damaged")
+
+    write_file("v/plan.json", saved)
+    ann.type_text("commit\n")
+    expect ann.wait_for_exit(1s) == 0 and has_c()
+  })
+}
