@@ -1606,3 +1606,96 @@ test "a session keeps its draft if the plan is cut short when it's told to commi
     expect ann.wait_for_exit(1s) == 0 and has_c()
   })
 }
+
+// What may be wrong with the folder for a while, and what a session then says.
+table Outage     | words: Str {
+  plan_cut_short | "plan.json is damaged"
+  plan_empty     | "plan.json is damaged"
+  plan_unsound   | "plan.json is damaged"
+  plan_missing   | "there's no voyage here"
+  plan_denied    | "access is denied"
+  folder_missing | "there's no voyage here"
+  folder_empty   | "there's no voyage here"
+  folder_is_file | "it isn't a folder"
+}
+
+// Runs `scene` during the outage, and then puts everything back.
+fn during(outage: Outage, scene: fn()) {
+  saved = read_file("v/plan.json") else panic("init saves the plan")
+  is_folder_away = outage is :folder_missing | :folder_empty | :folder_is_file
+  if is_folder_away { rearrange(() => io.rename("v", "aside")) }
+  match outage {
+    :plan_cut_short => write_file("v/plan.json", saved[..saved.size / 2])
+    :plan_empty => write_file("v/plan.json", "")
+    :plan_unsound => write_file("v/plan.json", saved.replace("40.000", "400.000"))
+    :plan_missing => remove_file("v/plan.json")
+    :plan_denied => main_host().edit_disk(disk => disk.denied = ["v/plan.json"])
+    :folder_missing => {}
+    :folder_empty => rearrange(() => io.make_folders("v"))
+    :folder_is_file => write_file("v", "")
+  }
+
+  scene()
+  main_host().edit_disk(disk => disk.denied = [])
+  if is_folder_away {
+    rearrange(() => {
+      io.remove("v")
+      io.rename("aside", "v")
+    })
+  } else {
+    write_file("v/plan.json", saved)
+  }
+}
+
+const session_replies: List<Text> = ["commit", "drop", "amend add-d"]
+
+test "whatever is wrong with the folder, a session says so, keeps its draft and asks again"
+    with scenarios {
+  (outage, reply) = (each(Outage.all), each(session_replies))
+  with_voyage(() => {
+    ann = start_holding()
+    before = run_command("v status")
+    during(outage, () => {
+      ann.type_text("{reply}\n")
+      expect ann.wait_for_exit(1m) is none and ann.stdout() == "Granted as draft 1.\n"
+      expect ann.stderr().contains(outage.words)
+      expect ann.stderr().count("Type commit, drop or amend FILE.\n") == 2
+    })
+
+    expect run_command("v status") == before
+    ann.type_text("commit\n")
+    expect ann.wait_for_exit(1s) == 0 and has_c()
+  })
+}
+
+test "a session whose input ends while something is wrong with the folder still ends"
+    with scenarios {
+  outage = each(Outage.all)
+  with_voyage(() => {
+    ann = start_holding()
+    during(outage, () => {
+      ann.type_text("commit\n")
+      ann.close_input()
+      expect ann.wait_for_exit(1s) == 1 and ann.stdout() == "Granted as draft 1.\n"
+    })
+
+    expect run_command("v commit 1 --as ann") == stopped(1, "draft 1 has already been dropped")
+  })
+}
+
+test "a session whose folder was missing ends if another voyage turns up there" with scenarios {
+  reply = each(session_replies)
+  with_voyage(() => {
+    ann = start_holding()
+    rearrange(() => io.rename("v", "old"))
+    ann.type_text("{reply}\n")
+    expect ann.wait_for_exit(1s) is none
+
+    expect run_command("v init limits.csv cargo.csv").exit_code == 0
+    expect run_command("v draft add-c --as ann") == said("Granted as draft 1.")
+    before = read_file("v/plan.json")
+    ann.type_text("{reply}\n")
+    expect ann.wait_for_exit(1s) == 1 and read_file("v/plan.json") == before
+    expect ann.stderr().ends_with("margins: v: the voyage was replaced while this command ran\n")
+  })
+}
