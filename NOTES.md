@@ -63,14 +63,17 @@
 - A full or failing disk can stop a commit. The draft then keeps its room, and the commit can be
   tried again.
 - A session whose input ends drops its draft, and exits with 1. One that can't save a commit or a
-  drop keeps its draft, and asks again.
+  drop, or finds the plan damaged or missing, or its folder missing, says so, keeps its draft, and
+  asks again. After a disk error the commit, drop or amendment may have been made all the same.
 - A session's `amend FILE` never waits, and takes `-` as a file's name. The session goes on after
-  any answer, a bad or missing file, a failure to save, a damaged plan, or another amendment that
-  got in first. It fails if its draft is closed or is no longer its own.
+  any answer, a bad or missing file, a failure to save, a damaged or missing plan, or another
+  amendment that got in first. It fails if its draft is closed or is no longer its own.
 - A session whose locks can't be tested, such as when the file `sessions` can't be read or is a
   link, counts as running. Its draft keeps its room until it's dropped by its number.
 - A copy of the folder, or a move to another disk, has none of the sessions' locks, so their drafts
-  are dropped there. Their planners learn of it when they type `commit` or `amend`.
+  are dropped there, even if the copy takes the folder's name. Their planners learn of it when they
+  type `commit` or `amend`. A folder that's moved away and back keeps its locks, and so does one
+  whose files are restored.
 - If the voyage is started again, or a backup from before a session's grant is restored, the session
   fails when it's told to commit, drop or amend, and leaves the other drafts alone. A NUMBER on the
   command line always means the plan that's in the folder now.

@@ -57,7 +57,7 @@ Each is `margins FOLDER COMMAND`. The planner is `--as NAME`, or else `$USER`.
 | `init LIMITS [CARGO]` | Starts a voyage, with any cargo that it already has. |
 | `limits LIMITS` | Replaces the voyage's limits, and needs no planner. LIMITS may be `-`, and has to have just the voyage's legs, in their order. It's refused unless the cargo fits whichever open drafts are committed, so a draft that's in the way has to be settled or amended first. Drafts and sessions carry on, and waiting commands are judged again at once. |
 | `draft CHANGE` | Asks for room for a change, which may be `-` for standard input. A granted draft stays open until it's committed or dropped, even across a restart. |
-| `hold CHANGE` | The same, as a session that then waits for you to type `commit` or `drop`. If the session ends first, even by `kill -9` or a power cut, the draft is dropped. Until then, you can type `amend FILE`, where the rest of the line is the file's name, or amend the draft from another terminal. |
+| `hold CHANGE` | The same, as a session that then waits for you to type `commit` or `drop`. If the session ends first, even by `kill -9` or a power cut, the draft is dropped. Until then, you can type `amend FILE`, where the rest of the line is the file's name, or amend the draft from another terminal. If the plan is damaged or missing for a while, the session says so, keeps its draft and asks again. |
 | `amend NUMBER CHANGE` | Replaces your open draft's whole change, which may be `-`. It's judged as if that draft weren't open, and unless it's granted, the draft keeps its old change and its room. |
 | `commit NUMBER`, `drop NUMBER` | Closes your draft. It's safe to repeat either. |
 | `show NUMBER` | Prints anyone's open draft as a change that can be edited and given again: its removals and then its additions, each sorted by name. |
@@ -152,8 +152,9 @@ system.
   rows that are counted are compared with a file's lines, whatever quotes its notes have. The
   reasons for a refusal and the totals that are in doubt are compared with a model that tries every
   mix.
-- **Who amends.** That's refusing to amend a colleague's draft, and keeping a session going after an
-  amendment that fails.
+- **Who amends.** That's refusing to amend a colleague's draft.
+- **Sessions.** That's keeping one going after an amendment that fails, or while its plan or its
+  folder is damaged or missing.
 - **The folder.** That covers `init` and its giving each voyage a new id, locking the folder until
   the save is done, saving whatever has changed, telling whether a session is running, and waking a
   planner who waits. It also covers `status`, `cargo` and `show` holding nobody up, and what they

@@ -281,38 +281,43 @@ fn ask_planner() -> Reply? {
   }
 }
 
-// Exiting would drop the draft, so this fails only if the session has already lost it.
-fn amend_held(place: Path, planner: Name, number: Int, name: Str, session: SessionId) {
-  {
-    // The planner typed this name, so it may be any file, as it could on the command line.
-    request = read_amendment(place, planner, number, name, system.any_path(name), session)
-    _ = amend(place, request, wait: 0s, session)
-  } catch failure {
+// Reports a failure of `step`, and returns whether it succeeded. Exiting would drop the session's
+// draft, so this fails only if the plan shows that the draft is closed, or isn't the session's.
+fn try_in_session(step: fn() fails Stop | io.Error | DraftError | FolderError) -> Bool {
+  step() catch failure {
     _ = complain(:failed, match failure {
       Stop(stop) => stop.message
       io.Error(e) => e.unquoted()
       DraftError(e) => if e is :amended(_) { e.message() } else { fail e }
-      FolderError(e) => if e is :damaged(_) { e.message() } else { fail e }
+      FolderError(e) => match e {
+        :replaced => fail e
+        :no_voyage => "there's no voyage here now: plan.json or its folder is missing"
+        else => e.message()
+      }
     })
+
+    return false
   }
+
+  true
+}
+
+fn amend_held(place: Path, planner: Name, number: Int, name: Str, session: SessionId) {
+  // The planner typed this name, so it may be any file, as it could on the command line.
+  request = read_amendment(place, planner, number, name, system.any_path(name), session)
+  _ = amend(place, request, wait: 0s, session)
 }
 
 fn hold(place: Path, request: Request, wait: Duration, session: Session) -> Exit {
   answer = propose(place, request, wait, session.id)
   :granted(number) = answer else return exit_for(answer)
   while ask_planner() is some(reply) {
-    match reply {
+    succeeded = try_in_session(() => match reply {
       :amend(file) => amend_held(place, request.planner, number, file, session.id)
-      :close(outcome) => {
-        close(place, request.planner, number, outcome, session.id) catch io.Error(e) {
-          // Exiting would drop the draft, so keep it while the planner sees to the disk.
-          _ = complain(:failed, e.unquoted())
-          continue
-        }
+      :close(outcome) => close(place, request.planner, number, outcome, session.id)
+    })
 
-        return :done
-      }
-    }
+    if succeeded and reply is :close(_) { return :done }
   }
 
   close(place, request.planner, number, :dropped, session.id)
