@@ -1699,3 +1699,33 @@ test "a session whose folder was missing ends if another voyage turns up there" 
     expect ann.stderr().ends_with("margins: v: the voyage was replaced while this command ran\n")
   })
 }
+
+// The example's voyage, with 88 t aboard of 100 on its first leg.
+const example_cargo = """
+  container,from,to,weight,forward,starboard
+  TIMBER1,Oslo,Cadiz,30,2.5,0
+  PAPER1,Oslo,Brest,28,-5,1
+  STEEL1,Oslo,Brest,30,4,-1
+  """
+
+fn outdated(id: Str) -> Text {
+  "margins: {id} has changed or come aboard since this command began, so check it and ask again\n"
+}
+
+test "a move that waited doesn't undo a correction" with scenarios {
+  with_sheets(() => {
+    write_file("cargo.csv", example_cargo)
+    write_change("weighed", "remove,STEEL1,,,,,\nadd,STEEL1,Oslo,Brest,40,4,-1")
+    write_change("move", "remove,STEEL1,,,,,\nadd,STEEL1,Oslo,Brest,30,5,-1")
+    expect run_command("v init limits.csv cargo.csv").exit_code == 0
+    expect run_command("v draft weighed --as ann") == said("Granted as draft 1.")
+    bob = start_command("v draft move --as bob --wait 1h")
+    expect bob.wait_for_exit(5s) is none
+
+    expect run_command("v commit 1 --as ann") == said("Draft 1 is committed.")
+    expect bob.wait_for_exit(100ms) == 1 and bob.stdout() == ""
+    expect bob.stderr().ends_with(outdated("STEEL1"))
+    expect run_command("v status").stdout.ends_with("No drafts are open.\n")
+    expect run_command("v cargo").stdout.contains("STEEL1,Oslo,Brest,40,4,-1\n")
+  })
+}
