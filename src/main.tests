@@ -1729,3 +1729,79 @@ test "a move that waited doesn't undo a correction" with scenarios {
     expect run_command("v cargo").stdout.contains("STEEL1,Oslo,Brest,40,4,-1\n")
   })
 }
+
+// Each differs from the first in one figure.
+table Stowage | cells: Str {
+  usual       | "Oslo,Brest,2,0,0"
+  heavier     | "Oslo,Brest,2.001,0,0"
+  further     | "Oslo,Cadiz,2,0,0"
+  forward     | "Oslo,Brest,2,0.01,0"
+  starboard   | "Oslo,Brest,2,0,0.01"
+}
+
+// A colleague's draft, which would leave the container M like this, or else ashore.
+data Restowal { stowage: Stowage?, outcome: Outcome }
+type Restowals = List<Restowal> where it.size <= 4
+
+// Returns what's then aboard.
+fn restow(aboard: Stowage?, restowal: Restowal) -> Stowage? {
+  // Moving B too keeps the change from being empty.
+  var rows: List<Text> = ["remove,B,,,,,", "add,B,Oslo,Brest,20,0,0"]
+  if aboard is not none { rows.push("remove,M,,,,,") }
+  if restowal.stowage is some(stowage) { rows.push("add,M,{stowage.cells}") }
+  write_change("restow", rows.join("\n"))
+  typed = if restowal.outcome is :committed { "commit\n" } else { "drop\n" }
+  expect run_command("v hold restow --as bob", input: typed).exit_code == 0
+  if restowal.outcome is :committed { restowal.stowage } else { aboard }
+}
+
+table Asker | arguments: Str {
+  draft     | "draft slow"
+  hold      | "hold slow"
+  amend     | "amend 1 slow"
+  session   | ""
+}
+
+test "a move is granted only if no other figures were committed after its command began" (
+  asker: Asker,
+  at_first: Stowage?,
+  meanwhile: Restowals,
+  is_move: Bool,
+) with scenarios {
+  with_voyage(() => {
+    session = start_holding()
+    var aboard = restow(none, Restowal { stowage: at_first, outcome: :committed })
+    write_change("slow", "remove,M,,,,," + if is_move { "\nadd,M,Oslo,Brest,2,1,1" } else { "" })
+
+    // The command reads the plan, and is then held up at its change.
+    scenarios.set_disk_fault(:stalled("slow"))
+    ann = if asker is :session { session } else { start_command("v {asker.arguments} --as ann") }
+    if asker is :session { ann.type_text("amend slow\n") }
+    expect ann.wait_for_exit(1s) is none
+
+    var has_changed = false
+    for restowal in meanwhile {
+      before = aboard
+      aboard = restow(aboard, restowal)
+      if aboard != before { has_changed = true }
+    }
+
+    (plan, printed) = (read_file("v/plan.json"), ann.stdout().size)
+    scenarios.set_disk_fault(:ok)
+    exit_code = ann.wait_for_exit(1s)
+    answer = copy ann.stdout()[printed..]
+    if aboard is none {
+      expect answer == "Refused.\n  M isn't aboard\n"
+    } else if is_move and has_changed {
+      expect answer == "" and ann.stderr().contains(outdated("M"))
+      expect exit_code == if asker is :session { none } else { 1 }
+      expect read_file("v/plan.json") == plan
+
+      // The session goes on, and the next request begins from the new figures.
+      session.type_text("amend slow\n")
+      expect session.wait_for_exit(1s) is none and session.stdout().ends_with("is amended.\n")
+    } else {
+      expect answer.starts_with("Granted as draft ") or answer == "Draft 1 is amended.\n"
+    }
+  })
+}
