@@ -1,11 +1,11 @@
 # Notes
 
 ## Open questions
-- **What if the committed cargo fits the new limits, but an open draft's commit wouldn't?** The
-  revision is refused, with exit code 3 and the range that the drafts could produce, as in "would be
-  88 to 112.5 t". Accepting it would break rule 1 or rule 3. So the old limits stay in force, and
-  that draft can still commit under them, until it's dropped or amended and the revision is asked
-  for again. The alternative is to answer "Wait for draft 2.", with exit code 4, as a change would.
+- **Does a move fail if its container was changed and then changed back, or left and came back as it
+  was?** It does, since the ticket says "has been committed with other" figures, "or has come
+  aboard". To know that, plan.json records the last commit that took each container off or changed
+  it, and earlier builds call a plan with that record damaged. The alternative is to compare only
+  the figures then and now. That grants such a move, and keeps the plan readable by earlier builds.
 
 ## Rules that must always hold
 1. Every leg stays within its weight and balance limits, whichever open drafts are committed and
@@ -14,7 +14,8 @@
 3. A granted draft can always commit, and the commit makes just its latest granted change.
 4. I'm refused outright only if no mix of the open drafts would let my change through. If I'm told
    to wait, I get a definite answer once the drafts that were named are settled, unless another
-   draft or amendment has been granted, or the limits have been revised, meanwhile.
+   draft or amendment has been granted, or the limits have been revised, meanwhile. A move's failure
+   under rule 12 counts as a definite answer.
 5. No container is aboard twice, or is removed twice, or is in two open drafts.
 6. A grant, an amendment, a commit or a revision of the limits is never half made. One that I was
    told of is never lost, whatever others do at the same moment, and even if the program is killed
@@ -25,6 +26,7 @@
 9. Revising the limits never changes the committed cargo.
 10. A command never changes any voyage but the one that it read.
 11. No row of a file that's accepted goes uncounted, unless it's blank.
+12. A move never overwrites figures that were committed after its command began.
 
 ## Other rules
 - Balance is trim and list alone. Height, slots, stack weights and hull stress aren't checked. The
@@ -58,6 +60,11 @@
 - An amendment begins when it first reads the plan, which it does before it reads its change. If the
   draft is closed or amended while the change is still being read, it fails once that's been read.
 - `amend` reports an unknown, closed or colleague's draft ahead of any mistake in the change.
+- A `draft` or a `hold` begins in the same way, and a session's `amend` begins anew each time that
+  it's typed.
+- A move that's out of date names every container to check, and fails even if it would otherwise be
+  refused or told to wait. An amendment's closed or amended draft is reported ahead of that. A
+  commit that repeats a container's figures exactly makes no move out of date.
 - A `draft`, an `amend` or a `limits` that's killed, or whose disk fails, may have been granted
   without saying so. `status` shows it.
 - A full or failing disk can stop a commit. The draft then keeps its room, and the commit can be
@@ -66,8 +73,8 @@
   drop, or finds the plan damaged or missing, or its folder missing, says so, keeps its draft, and
   asks again. After a disk error the commit, drop or amendment may have been made all the same.
 - A session's `amend FILE` never waits, and takes `-` as a file's name. The session goes on after
-  any answer, a bad or missing file, a failure to save, a damaged or missing plan, or another
-  amendment that got in first. It fails if its draft is closed or is no longer its own.
+  any answer, a bad or missing file, a failure to save, a damaged or missing plan, a move that's
+  out of date, or another amendment that got in first. It fails if its draft is closed or is no longer its own.
 - A session whose locks can't be tested, such as when the file `sessions` can't be read or is a
   link, counts as running. Its draft keeps its room until it's dropped by its number.
 - A copy of the folder, or a move to another disk, has none of the sessions' locks, so their drafts
@@ -94,6 +101,9 @@
 - A voyage's first cargo has to be within its limits.
 - New limits have to fit every mix of the open drafts, so they can't count on a removal that isn't
   committed. A revision never waits for drafts, and one that's refused isn't remembered.
+- If the committed cargo fits new limits but an open draft's commit wouldn't, the revision is
+  refused, with exit code 3 and the range that the drafts could produce. The old limits stay in
+  force, and that draft can still commit under them.
 - Of two revisions at once, both may succeed. The one that's made last stands, even if it began
   first.
 - `limits` reports the first mistake in its file. A leg that's missing, extra, repeated, renamed or

@@ -67,14 +67,21 @@ Each is `margins FOLDER COMMAND`. The planner is `--as NAME`, or else `$USER`.
 With `--wait 10m`, `draft`, `hold` and `amend` ask again each time the folder changes, for up to that
 long. An amendment fails if its draft is closed, or is amended by another command, in the meantime.
 
+A change that both removes and adds a container is a *move*. It fails, with exit code 1 and nothing
+changed, if that container has been committed with other ports, weight or position, or has come
+aboard, since the command first read the plan. Check the container, and ask again. A command that
+begins after a correction can't know of it, so a move that was written earlier and is run later does
+overwrite it. Take a move's figures from a fresh `cargo`.
+
 The exit code is 0 for granted or done, 3 for refused, 4 for wait, 2 for a mistake in the command
 line or a CSV file, and 1 for any other failure.
 
 Planners with separate accounts all need to be able to write the folder and its files, such as
 through a shared group, `chmod g+ws` and `umask 002`.
 
-Folders from earlier builds still open. But while an amended draft is open, a build without `amend`
-calls the plan damaged, so upgrade everyone, and end their old sessions, before anyone amends.
+Folders from earlier builds still open. But once this build has committed a removal or a move,
+earlier ones call the plan damaged, as a build without `amend` does while an amended draft is open.
+So end the old sessions, and upgrade everyone at once.
 
 ## Files
 
@@ -105,12 +112,19 @@ tell containers apart by their exact names, so `PAPER1` and `paper1` are two con
 - **Grants.** Granting a draft never makes room for another, whatever it would remove. It adds just
   the draft that was asked for, under a new number, and leaves the other drafts and the committed
   cargo alone. A refusal or a wait changes nothing.
-- **Answers.** A change is granted if every mix would let it through and no open draft has one of
-  its containers, and only then. It's refused only if no mix would let it through.
+- **Answers.** Unless it fails as a move that's out of date, a change is granted if every mix would
+  let it through and no open draft has one of its containers, and only then. It's refused only if no
+  mix would let it through.
+- **Moves.** A change or an amendment is granted only if each container that it moves is aboard with
+  just the figures that its command first read. It's out of date, and fails and changes nothing,
+  just when one that's aboard has other figures, wasn't aboard then, or has a different commit on
+  record as the last to change it or take it off. A commit puts itself on record for just those
+  containers. That the command keeps its first reading of the plan, and that the record catches a
+  container that has come back as it was, are only tested.
 - **Waits.** A wait names at least one draft, and just those that have one of the change's
   containers or move a total that's in doubt. Once they're closed, either way and in any order, the
-  change is granted or refused, provided that no draft, amendment or revision of the limits has been
-  granted meanwhile. That an amendment's wait ends in this way is only tested.
+  change is granted, is refused or fails as out of date, provided that no draft, amendment or
+  revision of the limits has been granted meanwhile. That an amendment's wait ends in this way is only tested.
 - **Amendments.** An amendment gets the answer that a new draft would get if that one draft had been
   dropped. A grant gives the draft just the new change, and keeps its number, its planner, its place
   and its session. It uses up no number, leaves the other drafts and the committed cargo alone, and
@@ -179,4 +193,5 @@ Separate accounts and network file systems haven't been tried.
 - A save compares plan.json with what was read, and fails if it has changed. A copy or a restore
   takes no turn, so one that comes just after that check is overwritten. To be safe, run it under
   `flock FOLDER`.
+- A move's containers are compared with the command's first reading each time that it's judged.
 - An amendment's draft is compared with the one that it began with each time that it's judged.

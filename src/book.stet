@@ -22,6 +22,10 @@ pub type Book {
   pub readonly plan: Plan,
   pub readonly holds: List<Hold>,
   pub readonly closed: List<Closed>,
+
+  // The latest draft whose commit took each container off, or changed its figures. Without this,
+  // one that has come back as it was would pass for one that nobody had touched.
+  pub readonly superseded_by: Map<Name, Int>,
 }
   claim names_every_port(@ports, @plan)
   claim holds_are_open(@holds, @plan.drafts)
@@ -76,6 +80,7 @@ pub fn Book.new(
   take plan: Plan,
   take holds: List<Hold> = [],
   take closed: List<Closed> = [],
+  take superseded_by: Map<Name, Int> = Map(),
 ) -> Book {
   claim succeeds
     == (names_every_port(ports, plan)
@@ -87,6 +92,7 @@ pub fn Book.new(
       and result.plan == plan
       and result.holds == holds
       and result.closed == closed
+      and identical(result.superseded_by, superseded_by)
   }
 
   if not names_every_port(ports, plan) { fail Flaw.missing_port }
@@ -98,7 +104,7 @@ pub fn Book.new(
   }
 
   check_closed(plan, closed)
-  Book { voyage, ports, plan, holds, closed }
+  Book { voyage, ports, plan, holds, closed, superseded_by }
 }
 
 fn check_closed(plan: Plan, closed: [Closed]) {
@@ -131,19 +137,79 @@ fn check_closed(plan: Plan, closed: [Closed]) {
   }
 }
 
-pub fn Book.propose(edit self, planner: Name, change: Change, session: SessionId?) -> Answer {
+// Says whether this container was aboard in `seen` with just these figures, and has stayed so.
+spec fn Book.is_as_seen(self, container: Container, seen: Book) -> Bool {
+  seen.plan.aboard().has(container)
+    and @superseded_by.get(container.id) == seen.superseded_by.get(container.id)
+}
+
+spec fn moves(change: Change, id: Name) -> Bool {
+  change.removes.has(id) and any added in change.adds { added.id == id }
+}
+
+pub spec fn Book.has_outdated_move(self, change: Change, seen: Book) -> Bool {
+  any container in @plan.aboard() {
+    moves(change, container.id) and not @is_as_seen(container, seen)
+  }
+}
+
+spec fn replaces_only_what_was_seen(draft: Draft, seen: Book) -> Bool {
+  every removed in draft.removes {
+    if draft.adds.any(added => added.id == removed.id) { times_aboard(seen.plan, removed) > 0 }
+  }
+}
+
+// A move repeats the figures that its planner saw, so it would undo any that were committed since.
+// `seen` is the book as the command first read it.
+fn Book.check_moves(self, change: Change, seen: Book) {
+  claim fails == @has_outdated_move(change, seen)
+  claim every container: Container {
+    if succeeds and times_aboard(@plan, container) > 0 and moves(change, container.id) {
+      times_aboard(seen.plan, container) > 0
+    }
+  }
+
+  moved = change.removes.intersection(Set.of(change.adds.map(container => container.id)))
+  if moved.is_empty() { return }
+
+  known = Set.of(seen.plan.aboard().filter(container => moved.has(container.id)))
+  outdated = @plan.aboard().filter(container => {
+    moved.has(container.id)
+      and (not known.has(container)
+        or @superseded_by.get(container.id) != seen.superseded_by.get(container.id))
+  })
+
+  if not outdated.is_empty() {
+    fail DraftError.outdated(outdated.map(container => container.id))
+  }
+}
+
+pub fn Book.propose(
+  edit self,
+  planner: Name,
+  change: Change,
+  seen: Book,
+  session: SessionId?,
+) -> Answer {
   require are_on_route(change.adds, @ports)
 
-  claim result == (old @plan).answer_to(change)
-  claim if result is not :granted(_) { self == old self }
+  claim fails == (old self).has_outdated_move(change, seen)
+  claim if succeeds { result == (old @plan).answer_to(change) }
+  claim if fails or result is not :granted(_) { self == old self }
   claim @voyage == old @voyage and @ports == old @ports
   claim @plan.limits == old @plan.limits and @closed == old @closed
+  claim identical(@superseded_by, old @superseded_by)
   claim every container: Container {
     times_aboard(@plan, container) == times_aboard(old @plan, container)
   }
 
+  // A granted draft replaces no figures but those that its command first read.
+  claim if succeeds and result is :granted(_) {
+    replaces_only_what_was_seen(@plan.drafts[@plan.drafts.size - 1], seen)
+  }
+
   // A grant adds the draft that was asked for, and ties it to the session if there's one.
-  claim if result is :granted(number) {
+  claim if succeeds and result is :granted(number) {
     @plan.drafts
         == old @plan.drafts + [
           Draft {
@@ -161,6 +227,7 @@ pub fn Book.propose(edit self, planner: Name, change: Change, session: SessionId
         }
   }
 
+  @check_moves(change, seen)
   answer = @plan.propose(planner, change)
   if answer is :granted(number) and session is some(id) {
     @holds.push(Hold { number, planner, session: id })
@@ -190,7 +257,12 @@ pub spec fn Book.records(self, number: Int, planner: Name, outcome: Outcome) -> 
   }
 }
 
-pub type DraftError = unknown(Int) | belongs_to(Int, Name) | already(Int, Outcome) | amended(Int)
+pub type DraftError =
+  | unknown(Int)
+  | belongs_to(Int, Name)
+  | already(Int, Outcome)
+  | amended(Int)
+  | outdated(List<Name>)
 
 pub fn DraftError.message(self) -> Text {
   match self {
@@ -198,6 +270,11 @@ pub fn DraftError.message(self) -> Text {
     :belongs_to(number, planner) => "draft {number} belongs to {planner}"
     :already(number, outcome) => "draft {number} has already been {outcome.name}"
     :amended(number) => "draft {number} was amended by another command while this one ran"
+    :outdated(ids) => {
+      (has, it) = if ids.size == 1 { ("has", "it") } else { ("have", "them") }
+      "{ids.sorted().join(", ")} {has} changed or come aboard since this command began, "
+        + "so check {it} and ask again"
+    }
   }
 }
 
@@ -215,13 +292,15 @@ fn Book.position_of(self, number: Int) -> Int {
 pub fn Book.open_draft(self, number: Int) -> Draft { @plan.drafts[@position_of(number)] }
 
 // Takes the draft as it was when the amendment began, and fails unless it's still just the same.
-pub fn Book.amend(edit self, draft: Draft, change: Change) -> Answer {
+pub fn Book.amend(edit self, draft: Draft, change: Change, seen: Book) -> Answer {
   require are_on_route(change.adds, @ports)
 
-  claim succeeds == (old @plan.drafts).has(draft)
+  claim succeeds
+    == ((old @plan.drafts).has(draft) and not (old self).has_outdated_move(change, seen))
   claim if fails or result is not :granted(_) { self == old self }
   claim @voyage == old @voyage and @ports == old @ports
   claim @holds == old @holds and @closed == old @closed
+  claim identical(@superseded_by, old @superseded_by)
   claim @plan.limits == old @plan.limits and @plan.granted == old @plan.granted
   claim @plan.drafts.size == old @plan.drafts.size
   claim every container: Container {
@@ -229,11 +308,11 @@ pub fn Book.amend(edit self, draft: Draft, change: Change) -> Answer {
   }
 
   claim every at, before in old @plan.drafts {
-    if before == draft {
-      succeeds
-        and result == (old @plan).answer_to_amendment(at, change)
+    if before == draft and succeeds {
+      result == (old @plan).answer_to_amendment(at, change)
         and if result is :granted(_) {
           is_amended(draft, @plan.drafts[at], old @plan.settled, change)
+            and replaces_only_what_was_seen(@plan.drafts[at], seen)
         }
     } else {
       @plan.drafts[at] == before
@@ -251,6 +330,8 @@ pub fn Book.amend(edit self, draft: Draft, change: Change) -> Answer {
 
   at = @position_of(draft.number)
   if @plan.drafts[at] != draft { fail DraftError.amended(draft.number) }
+  @check_moves(change, seen)
+  prove every container in @plan.settled + draft.removes { times_aboard(@plan, container) > 0 }
   @plan.amend(at, change)
 }
 
@@ -262,12 +343,30 @@ pub fn Book.revise(edit self, limits: [Limit]) -> List<Forecast> {
   claim if result.is_empty() { @plan.limits == limits } else { self == old self }
   claim @voyage == old @voyage and @ports == old @ports
   claim @holds == old @holds and @closed == old @closed
+  claim identical(@superseded_by, old @superseded_by)
   claim @plan.drafts == old @plan.drafts and @plan.granted == old @plan.granted
   claim every container: Container {
     times_aboard(@plan, container) == times_aboard(old @plan, container)
   }
 
   @plan.revise(limits)
+}
+
+// Says whether this draft would take the container off, or give it other figures.
+spec fn supersedes(draft: Draft, id: Name) -> Bool {
+  any removed in draft.removes { removed.id == id and not draft.adds.has(removed) }
+}
+
+fn record_commit(edit superseded_by: Map<Name, Int>, draft: Draft) {
+  claim every id: Name {
+    superseded_by.get(id)
+      == if supersedes(draft, id) { some(draft.number) } else { (old superseded_by).get(id) }
+  }
+
+  kept = Set.of(draft.adds)
+  for removed in draft.removes {
+    if not kept.has(removed) { superseded_by[removed.id] = draft.number }
+  }
 }
 
 // Asking again for the same outcome succeeds, so a planner who missed the answer can just retry.
@@ -296,12 +395,32 @@ pub fn Book.close(edit self, number: Int, planner: Name, outcome: Outcome) {
     }
   }
 
+  // A commit is put on record for just the containers that it doesn't leave aboard as they were.
+  claim every draft in old @plan.drafts {
+    if succeeds and draft.number == number {
+      every id: Name {
+        @superseded_by.get(id)
+          == if outcome is :committed and supersedes(draft, id) {
+            some(number)
+          } else {
+            (old @superseded_by).get(id)
+          }
+      }
+    }
+  }
+
   prove @closed.count(past => past.number == number) <= 1
   prove if @plan.drafts.any(draft => draft.number == number) {
     @closed.count(past => past.number == number) == 0
   }
 
   session = @session_of(number)
+  if outcome is :committed
+      and @plan.drafts.first_where(it => it.number == number and it.planner == planner)
+        is some(draft) {
+    record_commit(edit @superseded_by, draft)
+  }
+
   @plan.settle(number, planner, outcome) catch e {
     if e is :belongs_to(owner) { fail DraftError.belongs_to(number, owner) }
     past = @closed.first_where(past => past.number == number) else fail DraftError.unknown(number)

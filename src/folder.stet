@@ -22,6 +22,9 @@ data Saved {
   granted: Size,
   holds: List<Hold>,
   closed: List<Closed>,
+
+  // This is none while it's empty, because earlier builds reject a plan that has it.
+  superseded_by: Map<Name, Int>? = none,
 }
 
 Saved is Json { is_saved = true }
@@ -50,6 +53,7 @@ fn encode(book: Book) -> Text {
     granted: plan.granted,
     holds: book.holds,
     closed: book.closed,
+    superseded_by: if book.superseded_by.is_empty() { none } else { book.superseded_by },
   })
 }
 
@@ -59,7 +63,8 @@ fn decode(contents: [u8]) -> Book {
     fail FolderError.damaged("it breaks a limit, or repeats a container or a draft")
   }
 
-  Book.new(saved.voyage, saved.ports, plan, saved.holds, saved.closed) catch flaw {
+  superseded_by = saved.superseded_by else Map()
+  Book.new(saved.voyage, saved.ports, plan, saved.holds, saved.closed, superseded_by) catch flaw {
     fail FolderError.damaged(flaw.message)
   }
 }

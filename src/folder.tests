@@ -18,12 +18,18 @@ test "a book reads back as it was saved" (
   var book = Book.new(voyage, ["Oslo", "Brest"], Plan.new([widest], []))
   for at, container in containers {
     change = Change { adds: [Container { ..container, load_port: 0, discharge_port: 1 }] }
-    answer = book.propose(planner, change, if at % 3 == 0 { session } else { none })
+    answer = book.propose(planner, change, book, if at % 3 == 0 { session } else { none })
     if at % 4 == 1 and answer is :granted(number) {
-      _ = book.amend(book.open_draft(number), change)
+      _ = book.amend(book.open_draft(number), change, book)
     }
 
     if at % 2 == 0 and answer is :granted(number) { book.close(number, planner, :committed) }
+  }
+
+  if book.plan.settled.first() is some(container)
+      and book.propose(planner, Change { removes: Set.of([container.id]) }, book, none)
+        is :granted(number) {
+    book.close(number, planner, :committed)
   }
 
   expect decode(encode(book).bytes) == book

@@ -130,23 +130,25 @@ fn keep_asking<E>(
   }
 }
 
-// A change is meant for one voyage, and names that voyage's ports by position.
-data Request { planner: Name, change: Change, voyage: VoyageId, ports: List<Name> }
+// A change is meant for the book that its command first read, and names that one's ports by
+// position.
+data Request { planner: Name, change: Change, seen: Book }
 
 // The input may be slow to come, so it's read while the folder isn't locked.
 fn read_request(place: Path, planner: Name, name: Str, file: Path?) -> Request {
-  book = folder.read(place)
-  change = read_sheet(name, file, text => sheets.read_change(text, book.ports))
-  Request { planner, change, voyage: book.voyage, ports: book.ports }
+  seen = folder.load(place)  // `folder.read` may start again, and so see a later commit.
+  change = read_sheet(name, file, text => sheets.read_change(text, seen.ports))
+  Request { planner, change, seen }
 }
 
 fn propose(place: Path, request: Request, wait: Duration, session: SessionId?) -> Answer {
   claim before Console.print(_) { last folder.update returned _ }
 
-  answer = keep_asking(place, wait, request.ports, () => folder.update(place, (edit book) => {
-    claim if old book.voyage != request.voyage { fails and book == old book }
+  seen = request.seen
+  answer = keep_asking(place, wait, seen.ports, () => folder.update(place, (edit book) => {
+    claim if old book.voyage != seen.voyage { fails and book == old book }
 
-    if book.voyage != request.voyage or book.ports != request.ports { fail FolderError.replaced }
+    if book.voyage != seen.voyage or book.ports != seen.ports { fail FolderError.replaced }
 
     // A copy of the folder has none of the session's locks, so its draft would be dropped at once.
     if session is some(id) and not sessions.is_running(folder.open(place), id) {
@@ -154,10 +156,10 @@ fn propose(place: Path, request: Request, wait: Duration, session: SessionId?) -
     }
 
     // allow(slow-guard): one pass over the change is little beside saving the plan.
-    book.propose(request.planner, request.change, session)
+    book.propose(request.planner, request.change, seen, session)
   }))
 
-  Console.print(report.answer_text(answer, request.ports))
+  Console.print(report.answer_text(answer, seen.ports))
   answer
 }
 
@@ -167,7 +169,7 @@ fn check_session(book: Book, number: Int, session: SessionId?) {
 }
 
 // An amendment is meant for one draft, as that was when the amendment began.
-data Amendment { draft: Draft, change: Change, voyage: VoyageId, ports: List<Name> }
+data Amendment { draft: Draft, change: Change, seen: Book }
 
 fn read_amendment(
   place: Path,
@@ -188,14 +190,15 @@ fn read_amendment(
   if book.session_of(number) is not none { _ = folder.read(place).open_draft(number) }
 
   change = read_sheet(name, file, text => sheets.read_change(text, book.ports))
-  Amendment { draft, change, voyage: book.voyage, ports: book.ports }
+  Amendment { draft, change, seen: book }
 }
 
 fn amend(place: Path, request: Amendment, wait: Duration, session: SessionId? = none) -> Answer {
   claim before Console.print(_) { last folder.update returned _ }
 
-  answer = keep_asking(place, wait, request.ports, () => folder.update(place, (edit book) => {
-    claim if old book.voyage != request.voyage or not (old book.plan.drafts).has(request.draft) {
+  seen = request.seen
+  answer = keep_asking(place, wait, seen.ports, () => folder.update(place, (edit book) => {
+    claim if old book.voyage != seen.voyage or not (old book.plan.drafts).has(request.draft) {
       fails and book == old book
     }
 
@@ -204,14 +207,14 @@ fn amend(place: Path, request: Amendment, wait: Duration, session: SessionId? = 
       book.holds.any(hold => hold.number == request.draft.number and hold.session == session)
     }
 
-    if book.voyage != request.voyage or book.ports != request.ports { fail FolderError.replaced }
+    if book.voyage != seen.voyage or book.ports != seen.ports { fail FolderError.replaced }
     check_session(book, request.draft.number, session)
 
     // allow(slow-guard): one pass over the change is little beside saving the plan.
-    book.amend(request.draft, request.change)
+    book.amend(request.draft, request.change, seen)
   }))
 
-  Console.print(report.amendment_text(answer, request.ports))
+  Console.print(report.amendment_text(answer, seen.ports))
   answer
 }
 
@@ -288,7 +291,7 @@ fn try_in_session(step: fn() fails Stop | io.Error | DraftError | FolderError) -
     _ = complain(:failed, match failure {
       Stop(stop) => stop.message
       io.Error(e) => e.unquoted()
-      DraftError(e) => if e is :amended(_) { e.message() } else { fail e }
+      DraftError(e) => if e is :amended(_) | :outdated(_) { e.message() } else { fail e }
       FolderError(e) => match e {
         :replaced => fail e
         :no_voyage => "there's no voyage here now: plan.json or its folder is missing"

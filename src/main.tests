@@ -1805,3 +1805,65 @@ test "a move is granted only if no other figures were committed after its comman
     }
   })
 }
+
+test "a move fails if its container changed or left, and has come back as it was" with scenarios {
+  between: Stowage? = each(some(Stowage.heavier), none)
+  with_voyage(() => {
+    var aboard = restow(none, Restowal { stowage: :usual, outcome: :committed })
+    ann = start_command("v draft - --as ann")
+    expect ann.wait_for_exit(1s) is none
+    for stowage in [between, some(Stowage.usual)] {
+      aboard = restow(aboard, Restowal { stowage, outcome: :committed })
+    }
+
+    ann.type_text(change_header + "remove,M,,,,,\nadd,M,Oslo,Brest,2,1,1\n")
+    ann.close_input()
+    expect ann.wait_for_exit(1s) == 1 and ann.stderr() == outdated("M")
+  })
+}
+
+test "a waiting move names every container to check, and waits for no other draft" with scenarios {
+  asking = each("draft move", "hold move", "amend 1 move")
+  with_open_draft(() => {
+    both = "remove,B,,,,,\nremove,A,,,,,\nadd,B,Oslo,Brest,29,0,0\nadd,A,Oslo,Cadiz,39,0,0"
+    write_change("weighed", both)
+    write_change("move", "{both}\nremove,E,,,,,")
+    expect run_command("v draft weighed --as bob") == said("Granted as draft 2.")
+    expect run_command("v draft add-e --as cy") == said("Granted as draft 3.")
+    ann = start_command("v {asking} --as ann --wait 1h")
+    expect ann.wait_for_exit(5s) is none and ann.stderr().starts_with("Wait for drafts 2, 3.")
+
+    expect run_command("v commit 2 --as bob") == said("Draft 2 is committed.")
+    before = read_file("v/plan.json")
+    expect ann.wait_for_exit(100ms) == 1 and ann.stdout() == ""
+    expect ann.stderr().ends_with(
+      "margins: A, B have changed or come aboard since this command began, so check them and ask again\n"
+    )
+
+    expect read_file("v/plan.json") == before
+  })
+}
+
+test "a move begins with its first look at the plan" with scenarios {
+  with_voyage(() => {
+    // A session that has ended makes a reader look again, if the plan has changed.
+    start_holding().signal(:kill)
+    write_change("move", "remove,B,,,,,\nadd,B,Oslo,Brest,30,-4,1")
+    ann = start_suspended("v draft move --as ann")
+    _ = restow(none, Restowal { stowage: none, outcome: :committed })
+    ann.signal(:cont)
+    expect ann.wait_for_exit(1s) == 1 and ann.stderr() == outdated("B")
+  })
+}
+
+test "a move fails if a restored plan has other figures for its container" with scenarios {
+  with_voyage(() => {
+    ann = start_command("v draft - --as ann")
+    expect ann.wait_for_exit(1s) is none
+    saved = read_file("v/plan.json") else panic("init saves the plan")
+    write_file("v/plan.json", saved.replace("30.000", "31.000"))
+    ann.type_text(change_header + "remove,B,,,,,\nadd,B,Oslo,Brest,30,-4,1\n")
+    ann.close_input()
+    expect ann.wait_for_exit(1s) == 1 and ann.stderr() == outdated("B")
+  })
+}

@@ -37,3 +37,21 @@ printf 'amend more.csv\ncommit\n' | "$PROGRAM" v hold more.csv --as bob > sessio
 grep -x 'Draft 2 is amended.' session.out
 adding C 1 | "$PROGRAM" v draft - --as cy | grep -x 'Refused.'
 [ "$("$PROGRAM" v cargo | wc -l)" = 100001 ]
+
+# Ann corrects every container's weight, while bob waits to move them all at their old weights.
+"$PROGRAM" v cargo | awk -F, 'NR == 1 { print "action," $0; next }
+  { print "remove," $1 ",,,,,"; print "add," $0 }' > moves.csv
+sed 's/^\(add,[^,]*,[^,]*,[^,]*\),20,/\1,19,/' moves.csv | "$PROGRAM" v draft - --as ann
+: > bob.out
+"$PROGRAM" v draft moves.csv --as bob --wait 60s > bob.out 2>&1 &
+bob=$!
+for _ in $(seq 600); do
+  if grep -q 'Wait for draft 3.' bob.out; then break; fi
+  sleep 0.1
+done
+"$PROGRAM" v commit 3 --as ann
+code=0
+wait "$bob" || code=$?
+[ "$code" = 1 ]
+[ "$(tail -n 1 bob.out | grep 'check them and ask again$' | grep -o '[AB][0-9]' | wc -l)" = 100000 ]
+"$PROGRAM" v draft moves.csv --as bob | grep -x 'Granted as draft 4.'
