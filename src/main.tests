@@ -1867,3 +1867,64 @@ test "a move fails if a restored plan has other figures for its container" with 
     expect ann.wait_for_exit(1s) == 1 and ann.stderr() == outdated("B")
   })
 }
+
+test "a voyage is started, corrected and moved through v/., and no sheet hides a row"
+    with scenarios {
+  with_sheets(() => {
+    write_file("v/notes.txt", "Voyage 12\n")
+    write_file("cargo.csv", example_cargo)
+    expect run_command("v/. init limits.csv cargo.csv")
+      == said("Started a voyage of 2 legs, with 3 containers.")
+
+    ditto = """
+      action,container,from,to,weight,forward,starboard,note
+      add,R1,Oslo,Brest,6,0,0,"reefer, frozen"
+      add,R2,Oslo,Brest,6,0,0,DITTO
+      add,R3,Oslo,Brest,50,0,0,DITTO
+
+      """
+
+    write_file("ditto.csv", ditto.replace("DITTO", `"`))
+    expect run_command("v draft ditto.csv --as ann")
+      == stopped(2, "ditto.csv: a quoted cell has a line break in it, on line 3")
+    write_file("quoted.csv", ditto.replace("DITTO", `""""`))
+    expect run_command("v draft quoted.csv --as ann") == said(
+      "Refused.\n  the weight from Oslo to Brest would be 150 t, and has to be 0 to 100 t",
+      exit_code: 3,
+    )
+
+    write_change("weighed.csv", "remove,STEEL1,,,,,\nadd,STEEL1,Oslo,Brest,40,4,-1")
+    expect run_command("v/. draft weighed.csv --as ann") == said("Granted as draft 1.")
+    expect run_command("v/. limits -", input: first_leg_taking(0, 90)) == said(
+      "Refused.\n  the weight from Oslo to Brest would be 88 to 98 t, and has to be 0 to 90 t",
+      exit_code: 3,
+    )
+
+    expect run_command("v/. commit 1 --as ann") == said("Draft 1 is committed.")
+
+    write_change("move.csv", "remove,STEEL1,,,,,\nadd,STEEL1,Oslo,Brest,40,5,-1")
+    write_file(
+      "middle.csv",
+      """
+        action,container,note,from,to,weight,forward,starboard
+        add,R1,",Oslo,Brest,50,0,0
+        add,R2,",Oslo,Brest,1,0,0
+
+        """,
+    )
+
+    session = run_command("v/. hold move.csv --as bob", input: "amend middle.csv\ncommit\n")
+    expect session.stderr.contains("middle.csv: a quoted cell has a line break in it, on line 2\n")
+    expect CommandResult { ..session, stderr: "" }
+      == said("Granted as draft 2.\nDraft 2 is committed.")
+
+    write_file(
+      "noted.csv",
+      "container,from,to,weight,forward,starboard,note\r\n"
+        + "FISH1,Oslo,Cadiz,24.5,-8,1.2,\"keep cold\r\nand dry\"\r\n",
+    )
+
+    expect run_command("w init limits.csv noted.csv")
+      == stopped(2, "noted.csv: a quoted cell has a line break in it, on line 2")
+  })
+}
