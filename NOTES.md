@@ -60,8 +60,8 @@
 - An amendment begins when it first reads the plan, which it does before it reads its change. If the
   draft is closed or amended while the change is still being read, it fails once that's been read.
 - `amend` reports an unknown, closed or colleague's draft ahead of any mistake in the change.
-- A `draft` or a `hold` begins in the same way, and a session's `amend` begins anew each time that
-  it's typed.
+- A `draft` or a `hold` also begins when it first reads the plan. A session's `amend` begins anew
+  each time that it's typed.
 - A move that's out of date names every container to check, and fails even if it would otherwise be
   refused or told to wait. An amendment's closed or amended draft is reported ahead of that. A
   commit that repeats a container's figures exactly makes no move out of date.
@@ -74,7 +74,8 @@
   asks again. After a disk error the commit, drop or amendment may have been made all the same.
 - A session's `amend FILE` never waits, and takes `-` as a file's name. The session goes on after
   any answer, a bad or missing file, a failure to save, a damaged or missing plan, a move that's
-  out of date, or another amendment that got in first. It fails if its draft is closed or is no longer its own.
+  out of date, or another amendment that got in first. It fails if its draft is closed or is no
+  longer its own.
 - A session whose locks can't be tested, such as when the file `sessions` can't be read or is a
   link, counts as running. Its draft keeps its room until it's dropped by its number.
 - A copy of the folder, or a move to another disk, has none of the sessions' locks, so their drafts
@@ -85,9 +86,9 @@
   fails when it's told to commit, drop or amend, and leaves the other drafts alone. A NUMBER on the
   command line always means the plan that's in the folder now.
 - A change or an amendment that's still waiting, or still being read, when the voyage is started
-  again fails, even if the new voyage is just like the old one. So does a waiting `hold` whose
-  folder is replaced by a copy, an amendment whose draft is different in a restored backup, and a
-  revision whose file is still being read when the voyage is started again.
+  again fails, even if the new voyage is just like the old one. So does a `hold` whose folder is
+  replaced by a copy before its grant, an amendment whose draft is different in a restored backup,
+  and a revision whose file is still being read when the voyage is started again.
 - If the folder is moved, or its link is pointed elsewhere, once a command has begun its turn or is
   waiting for it, the command takes effect in the old folder. If the folder is deleted, it fails.
 - A command fails if it finds, as it saves, that something which took no turn has changed plan.json

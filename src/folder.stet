@@ -143,6 +143,8 @@ pub fn update<R: Owned, E>(place: Path, change: fn(edit Book) -> R fails E) -> R
     io.Folder.sync,
   ]
 
+  // The plan is read under the lock, and never by the folder's name.
+  claim io.read never called except [change]
   claim before io.Folder.read(_, _, _) {
     last io.Folder.lock(_, _, shared) returned _ and not shared
   } except [change]
