@@ -1,12 +1,5 @@
 # Notes
 
-## Open questions
-- **Does a move fail if its container was changed and then changed back, or left and came back as it
-  was?** It does, since the ticket says "has been committed with other" figures, "or has come
-  aboard". To know that, plan.json records the last commit that took each container off or changed
-  it, and earlier builds call a plan with that record damaged. The alternative is to compare only
-  the figures then and now. That grants such a move, and keeps the plan readable by earlier builds.
-
 ## Rules that must always hold
 1. Every leg stays within its weight and balance limits, whichever open drafts are committed and
    whichever are dropped, and after any amendments, or revisions of the limits.
@@ -29,95 +22,80 @@
 12. A move never overwrites figures that were committed after its command began.
 
 ## Other rules
+
+### Judging a change
 - Balance is trim and list alone. Height, slots, stack weights and hull stress aren't checked. The
   limits are for the containers, so whoever supplies them allows for the ship, its fuel and its
   ballast.
-- A total that's exactly at its limit is within it. Nothing is rounded: a number with too many
-  places is an error.
+- A total that's exactly at its limit is within it. A voyage's first cargo has to be within its
+  limits too.
 - A draft may use the room that it frees itself. Two drafts never share room, even if one planner
   made both.
 - Each total is judged by itself, from its best and worst values. So a change that needs a draft to
   commit for one limit, and to be dropped for another, is told to wait, and is refused once that
   draft is settled.
-- A container is in at most one open draft, so a second change that names it has to wait.
-- A wait names every draft that would move a total that's in doubt, however little. Closing only
-  some of them may be enough.
-- Waiting reserves nothing, and there's no queue, so a later draft or amendment may get the room
-  first, or prolong a wait. A revision of the limits may end a wait either way, or prolong it.
-- `--wait` limits the wait for drafts. A command that may change the plan waits for its turn at the
-  folder for as long as that takes. One that's suspended during its turn, as by Ctrl-Z, holds up
-  every other change until it goes on or is ended. `status`, `cargo` and `show` take no turn.
+- A wait names every draft that would shift a total that's in doubt, however little, so closing only
+  some of them may be enough. Waiting reserves nothing, and there's no queue. A later draft or
+  amendment may get the room first or prolong the wait, and a revision may end it or prolong it.
+
+### Commands that overlap
+- A command begins when it first reads the plan, which it does before it reads its file. A session's
+  `amend` begins anew each time that it's typed.
+- A command that may change the plan waits for its turn at the folder for as long as that takes,
+  whatever `--wait` says. One that's suspended during its turn, as by Ctrl-Z, delays every other
+  change until it goes on or is ended.
+- A move is out of date even if its container was changed and then changed back, or left and came
+  back as it was. A commit that repeats a container's figures exactly makes no move out of date.
+- An amendment that's waiting, or still being read, fails if its draft is closed or amended, even to
+  the same change. So of two for one draft, the first to be granted wins, even if it's the older.
+  Amendments of two drafts may wait for each other until their time is up.
+- A revision never waits for drafts, and one that's refused isn't remembered. Of two at once, both
+  may succeed, and the one that's made last stands, even if it began first.
+
+### Planners and sessions
 - Only the planner who made a draft may amend, commit or drop it. A planner's name is taken on
   trust, so a colleague can use it to drop a forgotten draft. The folder's permissions decide who
   gets in.
-- An amendment may use its draft's room and containers, and an old removal counts only if it's
-  listed again. What the draft no longer needs is free at once.
-- While an amendment waits, the draft can still be committed, dropped or amended. The waiting one
-  then fails, even if the other amendment left the change as it was. Two amendments may wait for
-  each other until their time is up.
-- Of two amendments of one draft that are both waiting, whichever is granted first wins, even if
-  it's the older. The other fails and says so.
-- An amendment begins when it first reads the plan, which it does before it reads its change. If the
-  draft is closed or amended while the change is still being read, it fails once that's been read.
-- `amend` reports an unknown, closed or colleague's draft ahead of any mistake in the change.
-- A `draft` or a `hold` also begins when it first reads the plan. A session's `amend` begins anew
-  each time that it's typed.
-- A move that's out of date names every container to check, and fails even if it would otherwise be
-  refused or told to wait. An amendment's closed or amended draft is reported ahead of that. A
-  commit that repeats a container's figures exactly makes no move out of date.
-- A `draft`, an `amend` or a `limits` that's killed, or whose disk fails, may have been granted
-  without saying so. `status` shows it.
-- A full or failing disk can stop a commit. The draft then keeps its room, and the commit can be
-  tried again.
-- A session whose input ends drops its draft, and exits with 1. One that can't save a commit or a
-  drop, or finds the plan damaged or missing, or its folder missing, says so, keeps its draft, and
-  asks again. After a disk error the commit, drop or amendment may have been made all the same.
-- A session's `amend FILE` never waits, and takes `-` as a file's name. The session goes on after
-  any answer, a bad or missing file, a failure to save, a damaged or missing plan, a move that's
-  out of date, or another amendment that got in first. It fails if its draft is closed or is no
-  longer its own.
-- A session whose locks can't be tested, such as when the file `sessions` can't be read or is a
-  link, counts as running. Its draft keeps its room until it's dropped by its number.
-- A copy of the folder, or a move to another disk, has none of the sessions' locks, so their drafts
-  are dropped there, even if the copy takes the folder's name. Their planners learn of it when they
-  type `commit` or `amend`. A folder that's moved away and back keeps its locks, and so does one
-  whose files are restored.
-- If the voyage is started again, or a backup from before a session's grant is restored, the session
-  fails when it's told to commit, drop or amend, and leaves the other drafts alone. A NUMBER on the
-  command line always means the plan that's in the folder now.
-- A change or an amendment that's still waiting, or still being read, when the voyage is started
-  again fails, even if the new voyage is just like the old one. So does a `hold` whose folder is
-  replaced by a copy before its grant, an amendment whose draft is different in a restored backup,
-  and a revision whose file is still being read when the voyage is started again.
-- If the folder is moved, or its link is pointed elsewhere, once a command has begun its turn or is
+- A session's `amend FILE` never waits, and takes `-` as a file's name.
+- After any answer to `amend`, or a reply that fails, a session says why, keeps its draft and asks
+  again. That covers a bad file, a failing disk, and a damaged or missing plan or folder. It gives
+  up, with exit code 1, only if its draft is closed or is no longer its own, or if its input ends,
+  which drops the draft.
+- A session counts as running while it has its locks in the folder. A folder that's renamed, or
+  whose files are restored, keeps them. A copy has none, even under the same name or as the folder's
+  new home on another disk, so the sessions' drafts are dropped there, and their planners learn of it
+  at `commit` or `amend`. If the locks can't be tested, as when the file `sessions` can't be read or
+  is a link, the draft keeps its room until it's dropped by its number.
+
+### Replaced folders and failing disks
+- If the voyage is started again, even just like the old one, any change, amendment or revision that
+  had begun fails. So does a session's next reply, which also fails after a backup from before its
+  grant is restored. An amendment fails if a restored backup has a different draft, and a `hold`
+  fails if a copy replaces its folder before its grant. Between turns, voyages from the earliest
+  builds, which have no id, are told apart only by their ports.
+- If the folder is renamed, or its link is pointed elsewhere, once a command has begun its turn or is
   waiting for it, the command takes effect in the old folder. If the folder is deleted, it fails.
-- A command fails if it finds, as it saves, that something which took no turn has changed plan.json
-  since it was read. Such a change is still lost if it comes during the last flush to disk.
-- The earliest builds gave a voyage no id. Between turns, two such voyages are told apart only by
-  their ports.
 - An edit to plan.json that keeps the rules, such as a lighter container or an older backup, is
-  believed.
-- Planners have to share one machine. On NFS or SMB, two machines could grant the same room, or lose
-  a commit.
-- A voyage's first cargo has to be within its limits.
-- New limits have to fit every mix of the open drafts, so they can't count on a removal that isn't
-  committed. A revision never waits for drafts, and one that's refused isn't remembered.
-- If the committed cargo fits new limits but an open draft's commit wouldn't, the revision is
-  refused, with exit code 3 and the range that the drafts could produce. The old limits stay in
-  force, and that draft can still commit under them.
-- Of two revisions at once, both may succeed. The one that's made last stands, even if it began
-  first.
-- `limits` reports the first mistake in its file. A leg that's missing, extra, repeated, renamed or
-  out of order is reported as "the legs differ", even where `init` would have other words for it.
-- Names are compared exactly, including their case. A second call at a port, or a second journey by
+  believed, and a NUMBER on the command line always means the plan that's there now.
+- A command that's killed, or whose disk is full or failing, may have made its change without saying
+  so, and `status` shows whether it did. A commit that wasn't made leaves the draft its room, and can
+  be tried again.
+
+### Files and names
+- Names are compared exactly, including their case, so letters that only look alike, such as Latin
+  and Cyrillic A, make different names. A container can't be added under a name that has an
+  invisible character, or any space but a plain one. A second call at a port, or a second journey by
   one container, needs a name of its own.
-- A container can't be added under a name that has an invisible character, or any space but a plain
-  one. Letters that only look alike, such as Latin and Cyrillic A, still make different names.
 - A container weighs more than 0 and at most 1,000,000 t, and is at most 10,000 m from the reference
-  point each way.
+  point each way. Nothing is rounded, so a number with too many places is an error.
 - In a CSV file, blank rows, unknown columns, spaces around a cell and the case of headings are
-  ignored. But a space outside a cell's quotes is an error, since a stray quote could otherwise
-  swallow the rows after it.
-- A line break is a line feed or a carriage return. One in a cell is an error even in a heading or a
-  row that's otherwise blank. It's reported, as a stray quote is, ahead of other kinds of mistake on
-  earlier lines.
+  ignored. But a space outside a cell's quotes is an error, and so is a line feed or a carriage
+  return in any cell, even in a heading or a row that's otherwise blank.
+
+### Which mistake is reported
+- A file's first mistake is reported, except that a line break in a cell, or a stray quote, comes
+  ahead of other kinds on earlier lines. `limits` reports a leg that's missing, extra, repeated,
+  renamed or out of order as "the legs differ", even where `init` would have other words for it.
+- `amend` reports an unknown, closed or colleague's draft ahead of any mistake in the change. A
+  closed or amended draft comes ahead of a move that's out of date. That names every container to
+  check, and comes ahead of a refusal or a wait.

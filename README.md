@@ -5,7 +5,8 @@ grants a draft only if every leg stays within its weight and balance limits whic
 later committed or dropped. Otherwise it refuses the change, or names the drafts to wait for.
 
 There's no server. Planners share a folder, and take turns at it through the kernel's file locks.
-They all have to run `margins` on one machine, since a folder's lock may not be seen from another.
+They all have to run `margins` on one machine. On NFS or SMB, two machines could grant the same room,
+or lose a commit.
 
 ## Try it
 
@@ -58,7 +59,7 @@ Each is `margins FOLDER COMMAND`. The planner is `--as NAME`, or else `$USER`.
 | `limits LIMITS` | Replaces the voyage's limits, and needs no planner. LIMITS may be `-`, and has to have just the voyage's legs, in their order. It's refused unless the cargo fits whichever open drafts are committed, so a draft that's in the way has to be settled or amended first. Drafts and sessions carry on, and waiting commands are judged again at once. |
 | `draft CHANGE` | Asks for room for a change, which may be `-` for standard input. A granted draft stays open until it's committed or dropped, even across a restart. |
 | `hold CHANGE` | The same, as a session that then waits for you to type `commit` or `drop`. If the session ends first, even by `kill -9` or a power cut, the draft is dropped. Until then, you can type `amend FILE`, where the rest of the line is the file's name, or amend the draft from another terminal. If the plan is damaged or missing for a while, the session says so, keeps its draft and asks again. |
-| `amend NUMBER CHANGE` | Replaces your open draft's whole change, which may be `-`. It's judged as if that draft weren't open, and unless it's granted, the draft keeps its old change and its room. |
+| `amend NUMBER CHANGE` | Replaces your open draft's whole change, which may be `-`. It's judged as if that draft weren't open, so an old removal counts only if it's listed again. What the draft no longer needs is free at once. Unless it's granted, the draft keeps its old change and its room. |
 | `commit NUMBER`, `drop NUMBER` | Closes your draft. It's safe to repeat either. |
 | `show NUMBER` | Prints anyone's open draft as a change that can be edited and given again: its removals and then its additions, each sorted by name. |
 | `status` | Shows the margins and the open drafts. |
