@@ -80,10 +80,6 @@ line or a CSV file, and 1 for any other failure.
 Planners with separate accounts all need to be able to write the folder and its files, such as
 through a shared group, `chmod g+ws` and `umask 002`.
 
-Folders from earlier builds still open. But once this build has committed a removal or a move,
-earlier ones call the plan damaged, as a build without `amend` does while an amended draft is open.
-So end the old sessions, and upgrade everyone at once.
-
 ## Files
 
 They're CSV, and [example/](example) has one of each. No cell may have a line break in it, even in a
@@ -98,6 +94,20 @@ doubled quotes are fine.
   to the trim, and its weight times `starboard` to the list, on each leg that it's aboard.
 - **A change** has the same columns and an `action`, which is `add` or `remove`. A removal gives only
   the container's name. To move a container, remove it and add it in the same change.
+
+## Known limits
+
+- A command whose answer can't be written, as on a full disk, may make its change and exit with 101.
+- A commit that reports a disk error may have been made, in a session or outside one.
+- A CSV file that's cut short in its last number is believed, as is a plan.json that has lost a
+  leg's limits.
+- A few characters that show as nothing, such as U+2800, are taken in a name.
+- A session's `commit` makes the old change after a failed `amend`, or after a backup from before
+  the amendment is restored.
+- `--wait` fails if the kernel has no file watches left.
+- The earliest builds call any plan that this one has saved damaged. Later ones do so once it has
+  committed a removal or a move, or, if they lack `amend`, while an amended draft is open. Their
+  folders still open in this build, so end the old sessions, and upgrade everyone at once.
 
 ## What's proved
 
