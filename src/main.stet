@@ -2,7 +2,7 @@
 import cli
 import io
 import system
-import ./book { Book, Closed, DraftError, VoyageId }
+import ./book { Book, Closed, DraftError }
 import ./cargo { Container, Limit, Name }
 import ./folder { FolderError }
 import ./plan { Answer, Change, Draft, Outcome, Plan }
@@ -18,6 +18,9 @@ claim never uses files except [
   folder.update,
   sessions.begin,
 ]
+
+// Whatever was read from a file reaches the plan only through the check on its voyage.
+claim never uses folder.update except [Request.take_turn, close]
 
 // Lets planners hold draft cargo changes that are safe whichever of them are kept.
 data Options {
@@ -58,22 +61,24 @@ table Exit  | code: u8 {
 
 data Stop { exit: Exit, message: Text }
 
-// Reads standard input if there's no path.
-fn read_sheet<T: Owned>(name: Str, path: Path?, parse: fn(Str) -> T fails BadSheet) -> T {
-  contents = io.reader_or_stdin(path).read_all() catch e {
+// A file that a planner has named, or standard input if there's no path.
+data Input { name: Text, path: Path? }
+
+fn Input.read<T: Owned>(self, parse: fn(Str) -> T fails BadSheet) -> T {
+  contents = io.reader_or_stdin(@path).read_all() catch e {
     fail Stop { exit: :bad_input, message: e.unquoted() }
   }
 
-  text = contents.utf8() else fail Stop { exit: :bad_input, message: "{name}: it isn't UTF-8" }
+  text = contents.utf8() else fail Stop { exit: :bad_input, message: "{@name}: it isn't UTF-8" }
   parse(text) catch e {
-    fail Stop { exit: :bad_input, message: "{name}: {e.message}" }
+    fail Stop { exit: :bad_input, message: "{@name}: {e.message}" }
   }
 }
 
-fn init(place: Path, limits_file: cli.File, cargo_file: cli.File?) {
-  voyage = read_sheet(limits_file.text(), limits_file.path(), text => sheets.read_voyage(text))
-  containers = if cargo_file is some(file) {
-    read_sheet(file.text(), file.path(), text => sheets.read_cargo(text, voyage.ports))
+fn init(place: Path, limits: Input, cargo: Input?) {
+  voyage = limits.read(sheets.read_voyage)
+  containers = if cargo is some(input) {
+    input.read(text => sheets.read_cargo(text, voyage.ports))
   } else {
     List<Container>()
   }
@@ -107,59 +112,78 @@ fn exit_for(answer: Answer) -> Exit {
   }
 }
 
-// Asks again whenever the folder changes, until the answer is definite or the time is up.
-fn keep_asking<E>(
+// What a command asks for, such as a change or new limits. It's meant for `seen`, which is the book
+// as the command first read it, and it names that one's ports by position.
+data Request<T> { wanted: T, seen: Book }
+
+// The input may be slow to come, so it's read while the folder isn't locked.
+fn read_request<T: Owned>(
+  take seen: Book,
+  input: Input,
+  parse: fn(Str, [Name]) -> T fails BadSheet,
+) -> Request<T> {
+  Request { wanted: input.read(text => parse(text, seen.ports)), seen }
+}
+
+// Lets `judge` edit the book in the folder, unless that's no longer the voyage that was seen.
+fn Request.take_turn<T, R: Owned, E>(self, place: Path, judge: fn(edit Book) -> R fails E) -> R {
+  seen = @seen
+  folder.update(place, (edit book) => {
+    claim if old book.voyage != seen.voyage { fails and book == old book }
+
+    if book.voyage != seen.voyage or book.ports != seen.ports { fail FolderError.replaced }
+    judge(edit book)
+  })
+}
+
+// Takes a turn whenever the folder changes, until the answer is definite or the time is up.
+fn Request.keep_asking<T, E>(
+  self,
   place: Path,
   wait: Duration,
-  ports: [Name],
-  ask: fn() -> Answer fails E,
+  judge: fn(edit Book) -> Answer fails E,
 ) -> Answer {
-  if wait <= 0s { return ask() }
+  if wait <= 0s { return @take_turn(place, judge) }
   started = Clock.monotonic()
   var watch = folder.watch(place)  // This comes first, so no change slips in after an answer.
   var reported = ""
   loop {
-    answer = ask()
+    answer = @take_turn(place, judge)
     left = wait - (Clock.monotonic() - started)
     if answer is not :wait(_, _) or left <= 0s { return answer }
 
-    text = report.answer_text(answer, ports)
+    text = report.answer_text(answer, @seen.ports)
     if text != reported { io.print_error(text) }
     reported = text
     watch.wait_for_change(left)
   }
 }
 
-// A change is meant for the book that its command first read, and names that one's ports by
-// position.
-data Request { planner: Name, change: Change, seen: Book }
-
-// The input may be slow to come, so it's read while the folder isn't locked.
-fn read_request(place: Path, planner: Name, name: Str, file: Path?) -> Request {
-  seen = folder.load(place)  // `folder.read` may start again, and so see a later commit.
-  change = read_sheet(name, file, text => sheets.read_change(text, seen.ports))
-  Request { planner, change, seen }
+fn read_proposal(place: Path, input: Input) -> Request<Change> {
+  // `folder.read` may start again, and so see a later commit.
+  read_request(folder.load(place), input, sheets.read_change)
 }
 
-fn propose(place: Path, request: Request, wait: Duration, session: SessionId?) -> Answer {
+fn propose(
+  place: Path,
+  planner: Name,
+  request: Request<Change>,
+  wait: Duration,
+  session: SessionId? = none,
+) -> Answer {
   claim before Console.print(_) { last folder.update returned _ }
 
-  seen = request.seen
-  answer = keep_asking(place, wait, seen.ports, () => folder.update(place, (edit book) => {
-    claim if old book.voyage != seen.voyage { fails and book == old book }
-
-    if book.voyage != seen.voyage or book.ports != seen.ports { fail FolderError.replaced }
-
+  answer = request.keep_asking(place, wait, (edit book) => {
     // A copy of the folder has none of the session's locks, so its draft would be dropped at once.
     if session is some(id) and not sessions.is_running(folder.open(place), id) {
       fail FolderError.replaced
     }
 
     // allow(slow-guard): one pass over the change is little beside saving the plan.
-    book.propose(request.planner, request.change, seen, session)
-  }))
+    book.propose(planner, request.wanted, request.seen, session)
+  })
 
-  Console.print(report.answer_text(answer, seen.ports))
+  Console.print(report.answer_text(answer, request.seen.ports))
   answer
 }
 
@@ -168,79 +192,57 @@ fn check_session(book: Book, number: Int, session: SessionId?) {
   if session is not none and book.session_of(number) != session { fail FolderError.replaced }
 }
 
-// An amendment is meant for one draft, as that was when the amendment began.
-data Amendment { draft: Draft, change: Change, seen: Book }
-
-fn read_amendment(
+fn amend(
   place: Path,
   planner: Name,
   number: Int,
-  name: Str,
-  file: Path?,
+  input: Input,
+  wait: Duration,
   session: SessionId? = none,
-) -> Amendment {
+) -> Answer {
+  claim before Console.print(_) { last folder.update returned _ }
+
   // This comes before all that may be slow, or it could take a newer amendment for the old change.
   // That includes `folder.read`, which may start again.
-  book = folder.load(place)
-  check_session(book, number, session)
-  draft = book.open_draft(number)
+  seen = folder.load(place)
+  check_session(seen, number, session)
+  draft = seen.open_draft(number)
   if draft.planner != planner { fail DraftError.belongs_to(number, draft.planner) }
 
   // A draft whose session has ended is reported without waiting for the input.
-  if book.session_of(number) is not none { _ = folder.read(place).open_draft(number) }
+  if seen.session_of(number) is not none { _ = folder.read(place).open_draft(number) }
 
-  change = read_sheet(name, file, text => sheets.read_change(text, book.ports))
-  Amendment { draft, change, seen: book }
-}
-
-fn amend(place: Path, request: Amendment, wait: Duration, session: SessionId? = none) -> Answer {
-  claim before Console.print(_) { last folder.update returned _ }
-
-  seen = request.seen
-  answer = keep_asking(place, wait, seen.ports, () => folder.update(place, (edit book) => {
-    claim if old book.voyage != seen.voyage or not (old book.plan.drafts).has(request.draft) {
-      fails and book == old book
-    }
+  request = read_request(seen, input, sheets.read_change)
+  answer = request.keep_asking(place, wait, (edit book) => {
+    claim if not (old book.plan.drafts).has(draft) { fails and book == old book }
 
     // A session amends no other draft.
     claim if succeeds and session is not none {
-      book.holds.any(hold => hold.number == request.draft.number and hold.session == session)
+      book.holds.any(hold => hold.number == draft.number and hold.session == session)
     }
 
-    if book.voyage != seen.voyage or book.ports != seen.ports { fail FolderError.replaced }
-    check_session(book, request.draft.number, session)
+    check_session(book, draft.number, session)
 
     // allow(slow-guard): one pass over the change is little beside saving the plan.
-    book.amend(request.draft, request.change, seen)
-  }))
+    book.amend(draft, request.wanted, request.seen)
+  })
 
-  Console.print(report.amendment_text(answer, seen.ports))
+  Console.print(report.amendment_text(answer, request.seen.ports))
   answer
 }
 
-// New limits are meant for one voyage, and name that voyage's legs by position.
-data Revision { limits: List<Limit>, voyage: VoyageId, ports: List<Name> }
-
-fn read_revision(place: Path, name: Str, file: Path?) -> Revision {
-  book = folder.load(place)
-  limits = read_sheet(name, file, text => sheets.read_limits(text, book.ports))
-  Revision { limits, voyage: book.voyage, ports: book.ports }
-}
-
-fn revise(place: Path, request: Revision) -> Exit {
+fn revise(place: Path, input: Input) -> Exit {
   claim before Console.print(_) { folder.update returned _ }
 
-  misfits = folder.update(place, (edit book) => {
-    claim if old book.voyage != request.voyage { fails and book == old book }
-    claim if succeeds and result.is_empty() { book.plan.limits == request.limits }
-
-    if book.voyage != request.voyage or book.ports != request.ports { fail FolderError.replaced }
+  request = read_request(folder.load(place), input, sheets.read_limits)
+  misfits = request.take_turn(place, (edit book) => {
+    claim if succeeds and result.is_empty() { book.plan.limits == request.wanted }
 
     // allow(slow-guard): one pass over the limits is little beside saving the plan.
-    book.revise(request.limits)
+    book.revise(request.wanted)
   })
 
-  Console.print(report.revision_text(misfits, request.ports))
+  Console.print(report.revision_text(misfits, request.seen.ports))
   if misfits.is_empty() { :done } else { :refused }
 }
 
@@ -307,47 +309,49 @@ fn try_in_session(step: fn() fails Stop | io.Error | DraftError | FolderError) -
 
 fn amend_held(place: Path, planner: Name, number: Int, name: Str, session: SessionId) {
   // The planner typed this name, so it may be any file, as it could on the command line.
-  request = read_amendment(place, planner, number, name, system.any_path(name), session)
-  _ = amend(place, request, wait: 0s, session)
+  input = Input { name, path: system.any_path(name) }
+  _ = amend(place, planner, number, input, wait: 0s, session)
 }
 
-fn hold(place: Path, request: Request, wait: Duration, session: Session) -> Exit {
-  answer = propose(place, request, wait, session.id)
+fn hold(place: Path, planner: Name, input: Input, wait: Duration) -> Exit {
+  // The folder is opened before the change is read, since its name may pass on meanwhile.
+  home = folder.open(place)
+  request = read_proposal(place, input)
+  session = sessions.begin(home)
+  answer = propose(place, planner, request, wait, session.id)
   :granted(number) = answer else return exit_for(answer)
   while ask_planner() is some(reply) {
     succeeded = try_in_session(() => match reply {
-      :amend(file) => amend_held(place, request.planner, number, file, session.id)
-      :close(outcome) => close(place, request.planner, number, outcome, session.id)
+      :amend(file) => amend_held(place, planner, number, file, session.id)
+      :close(outcome) => close(place, planner, number, outcome, session.id)
     })
 
     if succeeded and reply is :close(_) { return :done }
   }
 
-  close(place, request.planner, number, :dropped, session.id)
+  close(place, planner, number, :dropped, session.id)
   fail Stop { exit: :failed, message: "the input ended without a decision" }
 }
+
+fn file_input(file: cli.File) -> Input { Input { name: file.text(), path: file.path() } }
+fn file_or_stdin(file: cli.FileOrDash) -> Input { Input { name: file.text(), path: file.path() } }
 
 fn print(text: Str) { io.with_stdout(add => add(text)) }
 
 fn run(options: Options) -> Exit {
   place = options.folder.path()
   match options.command {
-    :init(limits, cargo) => init(place, limits, cargo)
-    :limits(file) => return revise(place, read_revision(place, file.text(), file.path()))
+    :init(limits, cargo) => init(place, file_input(limits), cargo.map(file_input))
+    :limits(file) => return revise(place, file_or_stdin(file))
     :draft(file, patience) => {
-      request = read_request(place, planner_of(options), file.text(), file.path())
-      return exit_for(propose(place, request, patience.wait, session: none))
+      planner = planner_of(options)
+      request = read_proposal(place, file_or_stdin(file))
+      return exit_for(propose(place, planner, request, patience.wait))
     }
-    :hold(file, patience) => {
-      // The folder is opened before the change is read, since its name may pass on meanwhile.
-      (planner, home) = (planner_of(options), folder.open(place))
-      request = read_request(place, planner, file.text(), file.path())
-      return hold(place, request, patience.wait, sessions.begin(home))
-    }
-    :amend(number, file, patience) => {
-      request = read_amendment(place, planner_of(options), number, file.text(), file.path())
-      return exit_for(amend(place, request, patience.wait))
-    }
+    :hold(file, patience) =>
+      return hold(place, planner_of(options), file_input(file), patience.wait)
+    :amend(number, file, patience) =>
+      return exit_for(amend(place, planner_of(options), number, file_or_stdin(file), patience.wait))
     :commit(number) => close(place, planner_of(options), number, :committed)
     :drop(number) => close(place, planner_of(options), number, :dropped)
     :show(number) => {

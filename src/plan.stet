@@ -94,8 +94,8 @@ pub type Unsound = outside_limit(Limit, Range) | repeated(Name) | misnumbered
 // Builds a plan from parts that came from outside, and fails unless they keep its rules.
 pub fn Plan.new(
   limits: [Limit],
-  settled: [Container],
-  drafts: [Draft] = [],
+  take settled: List<Container>,
+  take drafts: List<Draft> = [],
   granted: Size = 0,
 ) -> Plan {
   claim succeeds
