@@ -5,4 +5,4 @@ limits src/main.stet
   // A session reads whichever file its planner names with `amend FILE`.
   may read anything
   may edit $1
-  only src/main may use system.any_path
+  only src/dialogue may use system.any_path

@@ -5,6 +5,7 @@ import server/scenarios {
   CommandResult, HostProcess, becomes_true, main_host, check_all_or_nothing, check_concurrent,
   read_file, remove_file, run_command, start_command, write_file,
 }
+import ./plan { Outcome }
 
 const limits_sheet = """
   from,to,min_weight,max_weight,min_trim,max_trim,min_list,max_list
@@ -741,16 +742,6 @@ test "an amendment never reaches another draft that has its number" with scenari
     expect ann.wait_for_exit(5s) == 1 and ann.stdout() == "" and ann.stderr().ends_with(message)
     expect read_file("v/plan.json") == plan
   })
-}
-
-test parse_reply {
-  " commit\r"                  => :close(:committed)
-  "drop"                       => :close(:dropped)
-  "  amend \t more  salt.csv " => :amend("more  salt.csv")
-  "amend\tcommit"              => :amend("commit")
-  "amend "                     => none
-  "amended.csv"                => none
-  "drop 1"                     => none
 }
 
 test "a session commits its latest change, or else drops the whole draft" with scenarios {
