@@ -20,6 +20,13 @@ const cargo_sheet = """
 
   """
 
+const example_cargo = """
+  container,from,to,weight,forward,starboard
+  TIMBER1,Oslo,Cadiz,30,2.5,0
+  PAPER1,Oslo,Brest,28,-5,1
+  STEEL1,Oslo,Brest,30,4,-1
+  """
+
 fn with_sheets(scene: fn()) {
   scenarios.run(main, autostart: false, () => {
     write_file("limits.csv", limits_sheet)
@@ -42,6 +49,25 @@ fn with_voyage(scene: fn()) {
     write_change("remove-b", "remove,B,,,,,")
     scene()
   })
+}
+
+// The voyage in v is the example's, with 88 t aboard of 100 on its first leg.
+fn with_example_voyage(scene: fn()) {
+  with_sheets(() => {
+    write_file("cargo.csv", example_cargo)
+    expect run_command("v init limits.csv cargo.csv")
+      == said("Started a voyage of 2 legs, with 3 containers.")
+    scene()
+  })
+}
+
+fn text_of(file: Str) -> Text { read_file(file) else panic("the test has written {file}") }
+fn saved_plan(folder: Str = "v") -> Text { text_of("{folder}/plan.json") }
+
+// Gives a waiting command the whole of its input.
+fn pipe_in(command: HostProcess, text: Str) {
+  command.type_text(text)
+  command.close_input()
 }
 
 fn said(text: Str, exit_code: Int = 0) -> CommandResult {
@@ -86,7 +112,7 @@ test "a voyage can't start outside its limits, or on top of another" with scenar
 
 test "a damaged plan is reported" with scenarios {
   with_voyage(() => {
-    saved = read_file("v/plan.json") else panic("init saves the plan")
+    saved = saved_plan()
     (good, bad) = each(("40.000", "400.000"), (`"B"`, `"A"`), (`,"Cadiz"`, ""), ("}", ""))
     write_file("v/plan.json", saved.replace(good, bad))
     result = run_command("v status")
@@ -315,7 +341,7 @@ test "a plan is damaged if its holds and outcomes don't match its drafts" with s
     _ = start_holding()
     expect run_command("v draft remove-b --as bob").exit_code == 0
     expect run_command("v drop 2 --as bob").exit_code == 0
-    saved = read_file("v/plan.json") else panic("init saves the plan")
+    saved = saved_plan()
     (good, bad, flaw) = each(
       (`"holds":[{"number":1`, `"holds":[{"number":2`, book.Flaw.stray_hold),
       (`"ann","session"`, `"bob","session"`, book.Flaw.stray_hold),
@@ -489,7 +515,7 @@ test "a waiting change isn't put to a new voyage that has other ports" with scen
     expect run_command("w init other.csv").exit_code == 0
     bob = start_command("v draft add-d --as bob --wait 1h")
     expect bob.wait_for_exit(5s) is none
-    write_file("v/plan.json", read_file("w/plan.json") else panic("init saves the plan"))
+    write_file("v/plan.json", saved_plan("w"))
     expect bob.wait_for_exit(5s) == 1
     expect bob.stderr().ends_with("margins: v: the voyage was replaced while this command ran\n")
     expect run_command("v status") == run_command("w status")
@@ -501,7 +527,7 @@ test "a waiting change isn't put to a new voyage that has the same ports" with s
     bob = start_command("v draft add-d --as bob --wait 1h")
     expect bob.wait_for_exit(5s) is none
     expect run_command("w init limits.csv").exit_code == 0
-    write_file("v/plan.json", read_file("w/plan.json") else panic("init saves the plan"))
+    write_file("v/plan.json", saved_plan("w"))
     expect bob.wait_for_exit(5s) == 1
     expect bob.stderr().ends_with("margins: v: the voyage was replaced while this command ran\n")
     expect run_command("v status") == run_command("w status")
@@ -519,12 +545,11 @@ test "a change never reaches a voyage that was started after it was asked for" w
     write_file("roomy.csv", limits_sheet.replace(",100,", ",200,"))
     expect run_command("w init {start}").exit_code == 0
     if each(false, true) { expect run_command("w draft add-c --as ann").exit_code == 0 }
-    write_file("v/plan.json", read_file("w/plan.json") else panic("init saves the plan"))
+    write_file("v/plan.json", saved_plan("w"))
 
-    bob.type_text(read_file("add-d") else panic("with_voyage writes it"))
-    bob.close_input()
+    pipe_in(bob, text_of("add-d"))
     expect bob.wait_for_exit(5s) == 1 and bob.stdout() == ""
-    expect read_file("v/plan.json") == read_file("w/plan.json")
+    expect saved_plan() == saved_plan("w")
   })
 }
 
@@ -557,9 +582,9 @@ test "an amendment that isn't granted gets draft's answer, and changes nothing" 
   with_open_draft(() => {
     expect run_command("v draft remove-b --as bob").exit_code == 0
     write_change("change", rows)
-    before = read_file("v/plan.json")
+    before = saved_plan()
     answer = run_command("v amend 1 change --as ann")
-    expect answer.exit_code == exit_code and read_file("v/plan.json") == before
+    expect answer.exit_code == exit_code and saved_plan() == before
     expect run_command("v drop 1 --as ann").exit_code == 0
     expect run_command("v draft change --as ann") == answer
   })
@@ -653,9 +678,9 @@ test "a waiting amendment fails as soon as its draft is closed or amended" with 
     ann = start_command("v amend 1 more-c --as ann --wait 1h")
     expect ann.wait_for_exit(5s) is none
     expect run_command("v {command} --as ann").exit_code == 0
-    before = read_file("v/plan.json")
+    before = saved_plan()
     expect ann.wait_for_exit(100ms) == 1 and ann.stdout() == "" and ann.stderr().ends_with(message)
-    expect read_file("v/plan.json") == before
+    expect saved_plan() == before
   })
 }
 
@@ -675,8 +700,7 @@ test "an older amendment never overwrites a newer one, wherever it was held up" 
     }
 
     older.signal(:cont)
-    older.type_text(read_file("more-c") else panic("with_two_drafts writes it"))
-    older.close_input()
+    pipe_in(older, text_of("more-c"))
     expect older.wait_for_exit(5s) == 1 and older.stderr().ends_with(overtaken)
     expect run_command("v show 1") == shown("add,C,Oslo,Cadiz,20,0,0")
   })
@@ -711,12 +735,12 @@ test "of two amendments of a draft at once, the one that's overtaken says so" wi
 
 test "two amendments wait for each other until their time is up" with scenarios {
   with_two_drafts(() => {
-    before = read_file("v/plan.json")
+    before = saved_plan()
     ann = start_command("v amend 1 remove-b --as ann --wait 9s")
     bob = start_command("v amend 2 add-c --as bob --wait 9s")
     expect ann.wait_for_exit(8s) is none and bob.wait_for_exit(1ms) is none
     expect ann.wait_for_exit(2s) == 4 and bob.wait_for_exit(1s) == 4
-    expect read_file("v/plan.json") == before
+    expect saved_plan() == before
   })
 }
 
@@ -729,18 +753,17 @@ test "an amendment never reaches another draft that has its number" with scenari
     // A new voyage has a draft that's just the same, and a restored one has a different draft.
     expect run_command("w init limits.csv cargo.csv").exit_code == 0
     expect run_command("w draft add-c --as ann").exit_code == 0
-    saved = read_file("v/plan.json") else panic("init saves the plan")
-    restarted = read_file("w/plan.json") else panic("init saves the plan")
+    saved = saved_plan()
+    restarted = saved_plan("w")
     (plan, message) = each(
       (restarted, "margins: v: the voyage was replaced while this command ran\n"),
       (saved.replace(`"C"`, `"G"`), overtaken),
     )
 
     write_file("v/plan.json", plan)
-    ann.type_text(read_file("more-c") else panic("with_two_drafts writes it"))
-    ann.close_input()
+    pipe_in(ann, text_of("more-c"))
     expect ann.wait_for_exit(5s) == 1 and ann.stdout() == "" and ann.stderr().ends_with(message)
-    expect read_file("v/plan.json") == plan
+    expect saved_plan() == plan
   })
 }
 
@@ -796,7 +819,7 @@ test "a session goes on with its old change after an amendment that isn't grante
 test "a session goes on after an amendment meets a full disk or a damaged plan" with scenarios {
   with_voyage(() => {
     ann = start_holding()
-    saved = read_file("v/plan.json") else panic("init saves the plan")
+    saved = saved_plan()
     write_file("v/plan.json", "")
     ann.type_text("amend add-d\n")
     expect ann.wait_for_exit(1s) is none and ann.stderr().contains("margins: plan.json is damaged")
@@ -836,7 +859,7 @@ test "a session can't amend a draft that's closed, or is no longer its own" with
   )
 
   with_voyage(() => {
-    backup = read_file("v/plan.json") else panic("init saves the plan")
+    backup = saved_plan()
     ann = start_holding()
     is_reading = each(false, true)
     if is_reading {
@@ -852,10 +875,10 @@ test "a session can't amend a draft that's closed, or is no longer its own" with
       expect run_command("v {ending} 1 --as ann").exit_code == 0
     }
 
-    before = read_file("v/plan.json")
+    before = saved_plan()
     if is_reading { scenarios.set_disk_fault(:ok) } else { ann.type_text("amend missing\n") }
     expect ann.wait_for_exit(1s) == 1 and ann.stderr().ends_with("margins: {message}\n")
-    expect ann.stdout() == "Granted as draft 1.\n" and read_file("v/plan.json") == before
+    expect ann.stdout() == "Granted as draft 1.\n" and saved_plan() == before
   })
 }
 
@@ -978,19 +1001,7 @@ const revised = "The limits are revised."
 fn write_limits(name: Str, rows: Str) { write_file(name, "{limits_header}{rows}\n") }
 
 test "the limits are refused or revised, and then judge changes and show in status" with scenarios {
-  with_sheets(() => {
-    write_file(
-      "cargo.csv",
-      """
-        container,from,to,weight,forward,starboard
-        TIMBER1,Oslo,Cadiz,30,2.5,0
-        PAPER1,Oslo,Brest,28,-5,1
-        STEEL1,Oslo,Brest,30,4,-1
-        """,
-    )
-    expect run_command("v init limits.csv cargo.csv")
-      == said("Started a voyage of 2 legs, with 3 containers.")
-
+  with_example_voyage(() => {
     write_limits("shallow", "Oslo,Brest,0,87.999,-500,500,-1,50\nBrest,Cadiz,0,80,-500,70,-50,50")
     expect run_command("v limits shallow") == said(
       """
@@ -1047,10 +1058,10 @@ test "limits that an open draft could break are refused, and the draft can still
   // The committed 70 t fits the first two. The last fits only if the drafts end in one way.
   (min, max) = each((0, 89), (41, 100), (0, 69))
   with_two_drafts(() => {
-    before = read_file("v/plan.json")
+    before = saved_plan()
     reason = "the weight from Oslo to Brest would be 40 to 90 t, and has to be {min} to {max} t"
     expect revise_to(min, max) == said("Refused.\n  {reason}", exit_code: 3)
-    expect read_file("v/plan.json") == before
+    expect saved_plan() == before
 
     expect run_command("v commit 1 --as ann") == said("Draft 1 is committed.")
     expect run_command("v commit 2 --as bob") == said("Draft 2 is committed.")
@@ -1064,10 +1075,10 @@ test "limits reports a bad file as init does, or a missing voyage, and changes n
   with_open_draft(() => {
     write_file("crossed", first_leg_taking(101, 100))
     write_file("empty", "")
-    before = read_file("v/plan.json")
+    before = saved_plan()
     result = run_command("v limits {file}")
     expect result.exit_code == 2 and result == run_command("w init {file}")
-    expect read_file("v/plan.json") == before
+    expect saved_plan() == before
     expect run_command("w limits limits.csv")
       == stopped(1, "w: there's no voyage here. Start one with init")
   })
@@ -1079,7 +1090,7 @@ test "an earlier build's folder can have its limits revised, and nothing else in
     saved = plan_before_amendments.replace("\n", "")
     write_file("v/plan.json", saved)
     expect revise_to(0, 96) == said(revised)
-    expect read_file("v/plan.json") == saved.replace(`"max":100.00000`, `"max":96.00000`)
+    expect saved_plan() == saved.replace(`"max":100.00000`, `"max":96.00000`)
   })
 }
 
@@ -1146,8 +1157,7 @@ test "limits that are slow to come hold up nobody, and meet the plan as it then 
     expect revise_to(0, 95) == said(revised)
     expect run_command("v draft add-c --as ann") == said("Granted as draft 1.")
 
-    slow.type_text(first_leg_taking(0, max))
-    slow.close_input()
+    pipe_in(slow, first_leg_taking(0, max))
     expect slow.wait_for_exit(1s) == exit_code
     expect run_command("v status").stdout.contains(" 0 to {if exit_code == 0 { max } else { 95 }} ")
     expect run_command("v commit 1 --as ann") == said("Draft 1 is committed.")
@@ -1162,13 +1172,12 @@ test "new limits never reach a voyage that was started while they were being rea
     write_file("other.csv", limits_sheet.replace("Oslo", "Bergen"))
     remove_file("v/plan.json")
     expect run_command("v init {start}").exit_code == 0
-    before = read_file("v/plan.json")
+    before = saved_plan()
 
-    slow.type_text(first_leg_taking(0, 200))
-    slow.close_input()
+    pipe_in(slow, first_leg_taking(0, 200))
     expect slow.wait_for_exit(1s) == 1 and slow.stdout() == ""
     expect slow.stderr() == "margins: v: the voyage was replaced while this command ran\n"
-    expect read_file("v/plan.json") == before
+    expect saved_plan() == before
   })
 }
 
@@ -1379,7 +1388,7 @@ test "a session whose plan was replaced changes nothing, and reports no outcome"
 ) with scenarios {
   with_sheets(() => {
     expect run_command("v init limits.csv").exit_code == 0
-    backup = read_file("v/plan.json") else panic("init saves the plan")
+    backup = saved_plan()
     write_change("add-c", "add,C,Oslo,Cadiz,20,0,0")
     ann = start_holding()
     match replacement {
@@ -1448,10 +1457,10 @@ test "a commit that's suspended during its turn leaves a new voyage alone" with 
       expect run_command("v {command}").exit_code == 0
     }
 
-    new_voyage = read_file("v/plan.json")
+    new_voyage = saved_plan()
     ann.signal(:cont)
     expect ann.wait_for_exit(1s) == 0
-    expect read_file("v/plan.json") == new_voyage
+    expect saved_plan() == new_voyage
     expect run_command("old cargo").stdout == cargo_sheet + "C,Oslo,Cadiz,20,0,0\n"
   })
 }
@@ -1514,9 +1523,9 @@ test "wherever a command is held up, it changes no voyage but the one that it re
     cy = start_command("v hold remove-b --as cy")
     expect becomes_true(1s, () => cy.stdout() == "Granted as draft 2.\n")
 
-    // `read_file` follows no link.
+    // `saved_plan` follows no link.
     (old_from, new_to) = if takeover is :relinked { ("old", "new") } else { ("v", "v") }
-    (before, new_voyage) = (read_file("{old_from}/plan.json"), read_file("new/plan.json"))
+    (before, new_voyage) = (saved_plan("{old_from}"), saved_plan("new"))
     (result, paused) = sim.pause_at_file_operation(
       operation,
       1m,
@@ -1526,12 +1535,12 @@ test "wherever a command is held up, it changes no voyage but the one that it re
 
     if paused is none { return }
     expect operation < most_file_operations  // So no operation was left out.
-    expect read_file("{new_to}/plan.json") == new_voyage and read_file("{new_to}/sessions") is none
+    expect saved_plan("{new_to}") == new_voyage and read_file("{new_to}/sessions") is none
 
     // Only a command that read the new voyage can find a mistake in its file.
     expect result.exit_code == 0 or result.exit_code == 1 or result.stderr.contains("on line 2")
     if takeover is :deleted { return }
-    expect (read_file("old/plan.json") == before) == (result.stdout == "")
+    expect (saved_plan("old") == before) == (result.stdout == "")
     expect run_command("old status").stdout.contains("Draft 2 (cy), held by a running session")
   })
 }
@@ -1577,17 +1586,17 @@ test "ditto marks hide no container" with scenarios {
         """,
     )
 
-    before = read_file("v/plan.json")
+    before = saved_plan()
     result = run_command(each("v draft ditto.csv --as ann", "w init limits.csv ditto.csv"))
     expect result.exit_code == 2 and result.stdout == "" and result.stderr.ends_with("on line 3\n")
-    expect read_file("v/plan.json") == before and read_file("w/plan.json") is none
+    expect saved_plan() == before and read_file("w/plan.json") is none
   })
 }
 
 test "a session keeps its draft if the plan is cut short when it's told to commit" with scenarios {
   with_voyage(() => {
     ann = start_holding()
-    saved = read_file("v/plan.json") else panic("init saves the plan")
+    saved = saved_plan()
     write_file("v/plan.json", saved[..100])
     ann.type_text("commit\n")
     expect ann.wait_for_exit(1s) is none and ann.stderr().contains("margins: plan.json is damaged")
@@ -1612,7 +1621,7 @@ table Outage     | words: Str {
 
 // Runs `scene` during the outage, and then puts everything back.
 fn during(outage: Outage, scene: fn()) {
-  saved = read_file("v/plan.json") else panic("init saves the plan")
+  saved = saved_plan()
   is_folder_away = outage is :folder_missing | :folder_empty | :folder_is_file
   if is_folder_away { rearrange(() => io.rename("v", "aside")) }
   match outage {
@@ -1684,31 +1693,21 @@ test "a session whose folder was missing ends if another voyage turns up there" 
 
     expect run_command("v init limits.csv cargo.csv").exit_code == 0
     expect run_command("v draft add-c --as ann") == said("Granted as draft 1.")
-    before = read_file("v/plan.json")
+    before = saved_plan()
     ann.type_text("{reply}\n")
-    expect ann.wait_for_exit(1s) == 1 and read_file("v/plan.json") == before
+    expect ann.wait_for_exit(1s) == 1 and saved_plan() == before
     expect ann.stderr().ends_with("margins: v: the voyage was replaced while this command ran\n")
   })
 }
-
-// The example's voyage, with 88 t aboard of 100 on its first leg.
-const example_cargo = """
-  container,from,to,weight,forward,starboard
-  TIMBER1,Oslo,Cadiz,30,2.5,0
-  PAPER1,Oslo,Brest,28,-5,1
-  STEEL1,Oslo,Brest,30,4,-1
-  """
 
 fn outdated(id: Str) -> Text {
   "margins: {id} has changed or come aboard since this command began, so check it and ask again\n"
 }
 
 test "a move that waited doesn't undo a correction" with scenarios {
-  with_sheets(() => {
-    write_file("cargo.csv", example_cargo)
+  with_example_voyage(() => {
     write_change("weighed", "remove,STEEL1,,,,,\nadd,STEEL1,Oslo,Brest,40,4,-1")
     write_change("move", "remove,STEEL1,,,,,\nadd,STEEL1,Oslo,Brest,30,5,-1")
-    expect run_command("v init limits.csv cargo.csv").exit_code == 0
     expect run_command("v draft weighed --as ann") == said("Granted as draft 1.")
     bob = start_command("v draft move --as bob --wait 1h")
     expect bob.wait_for_exit(5s) is none
@@ -1777,7 +1776,7 @@ test "a move is granted only if no other figures were committed after its comman
       if aboard != before { has_changed = true }
     }
 
-    (plan, printed) = (read_file("v/plan.json"), ann.stdout().size)
+    (plan, printed) = (saved_plan(), ann.stdout().size)
     scenarios.set_disk_fault(:ok)
     exit_code = ann.wait_for_exit(1s)
     answer = copy ann.stdout()[printed..]
@@ -1786,7 +1785,7 @@ test "a move is granted only if no other figures were committed after its comman
     } else if is_move and has_changed {
       expect answer == "" and ann.stderr().contains(outdated("M"))
       expect exit_code == if asker is :session { none } else { 1 }
-      expect read_file("v/plan.json") == plan
+      expect saved_plan() == plan
 
       // The session goes on, and the next request begins from the new figures.
       session.type_text("amend slow\n")
@@ -1807,8 +1806,7 @@ test "a move fails if its container changed or left, and has come back as it was
       aboard = restow(aboard, Restowal { stowage, outcome: :committed })
     }
 
-    ann.type_text(change_header + "remove,M,,,,,\nadd,M,Oslo,Brest,2,1,1\n")
-    ann.close_input()
+    pipe_in(ann, change_header + "remove,M,,,,,\nadd,M,Oslo,Brest,2,1,1\n")
     expect ann.wait_for_exit(1s) == 1 and ann.stderr() == outdated("M")
   })
 }
@@ -1825,13 +1823,13 @@ test "a waiting move names every container to check, and waits for no other draf
     expect ann.wait_for_exit(5s) is none and ann.stderr().starts_with("Wait for drafts 2, 3.")
 
     expect run_command("v commit 2 --as bob") == said("Draft 2 is committed.")
-    before = read_file("v/plan.json")
+    before = saved_plan()
     expect ann.wait_for_exit(100ms) == 1 and ann.stdout() == ""
     expect ann.stderr().ends_with(
       "margins: A, B have changed or come aboard since this command began, so check them and ask again\n"
     )
 
-    expect read_file("v/plan.json") == before
+    expect saved_plan() == before
   })
 }
 
@@ -1851,10 +1849,9 @@ test "a move fails if a restored plan has other figures for its container" with 
   with_voyage(() => {
     ann = start_command("v draft - --as ann")
     expect ann.wait_for_exit(1s) is none
-    saved = read_file("v/plan.json") else panic("init saves the plan")
+    saved = saved_plan()
     write_file("v/plan.json", saved.replace("30.000", "31.000"))
-    ann.type_text(change_header + "remove,B,,,,,\nadd,B,Oslo,Brest,30,-4,1\n")
-    ann.close_input()
+    pipe_in(ann, change_header + "remove,B,,,,,\nadd,B,Oslo,Brest,30,-4,1\n")
     expect ann.wait_for_exit(1s) == 1 and ann.stderr() == outdated("B")
   })
 }
