@@ -13,6 +13,8 @@ const limits_sheet = """
   Brest,Cadiz,0,80,-500,500,-50,50
   """
 
+const other_ports_sheet: Text = limits_sheet.replace("Oslo", "Bergen")
+
 const cargo_sheet = """
   container,from,to,weight,forward,starboard
   A,Oslo,Cadiz,40,2.5,0
@@ -366,7 +368,7 @@ test "a session doesn't close the draft that has its number in a new voyage" wit
     ann.type_text(each("commit\n", "drop\n", ""))
     ann.close_input()
     expect ann.wait_for_exit(1s) == 1
-    expect ann.stderr().ends_with("margins: v: the voyage was replaced while this command ran\n")
+    expect ann.stderr().ends_with(replaced)
     expect run_command("v status") == before
   })
 }
@@ -509,47 +511,45 @@ test "a command that only looks holds up nobody, and sees a plan that there real
   })
 }
 
-test "a waiting change isn't put to a new voyage that has other ports" with scenarios {
-  with_open_draft(() => {
-    write_file("other.csv", limits_sheet.replace("Oslo", "Bergen"))
-    expect run_command("w init other.csv").exit_code == 0
-    bob = start_command("v draft add-d --as bob --wait 1h")
-    expect bob.wait_for_exit(5s) is none
-    write_file("v/plan.json", saved_plan("w"))
-    expect bob.wait_for_exit(5s) == 1
-    expect bob.stderr().ends_with("margins: v: the voyage was replaced while this command ran\n")
-    expect run_command("v status") == run_command("w status")
-  })
-}
-
-test "a waiting change isn't put to a new voyage that has the same ports" with scenarios {
-  with_open_draft(() => {
-    bob = start_command("v draft add-d --as bob --wait 1h")
-    expect bob.wait_for_exit(5s) is none
-    expect run_command("w init limits.csv").exit_code == 0
-    write_file("v/plan.json", saved_plan("w"))
-    expect bob.wait_for_exit(5s) == 1
-    expect bob.stderr().ends_with("margins: v: the voyage was replaced while this command ran\n")
-    expect run_command("v status") == run_command("w status")
-  })
-}
-
 test "a change never reaches a voyage that was started after it was asked for" with scenarios {
   asking = each("draft add-d --wait 1h", "hold add-d --wait 1h", "draft -")
-  start = each("limits.csv", "limits.csv cargo.csv", "roomy.csv cargo.csv")
+  start = each("limits.csv", "limits.csv cargo.csv", "roomy.csv cargo.csv", "other.csv")
   with_open_draft(() => {
     bob = start_command("v {asking} --as bob")
     expect bob.wait_for_exit(5s) is none
 
-    // With the same cargo and the same draft, the new voyage looks just like the old one.
-    write_file("roomy.csv", limits_sheet.replace(",100,", ",200,"))
+    write_file("roomy.csv", first_leg_taking(0, 200))
+    write_file("other.csv", other_ports_sheet)
     expect run_command("w init {start}").exit_code == 0
-    if each(false, true) { expect run_command("w draft add-c --as ann").exit_code == 0 }
-    write_file("v/plan.json", saved_plan("w"))
 
-    pipe_in(bob, text_of("add-d"))
-    expect bob.wait_for_exit(5s) == 1 and bob.stdout() == ""
-    expect saved_plan() == saved_plan("w")
+    // With the same cargo and the same draft, the new voyage looks just like the old one.
+    if start != "other.csv" and each(false, true) {
+      expect run_command("w draft add-c --as ann").exit_code == 0
+    }
+
+    write_file("v/plan.json", saved_plan("w"))
+    if asking == "draft -" { pipe_in(bob, text_of("add-d")) }
+    expect bob.wait_for_exit(5s) == 1 and bob.stdout() == "" and bob.stderr().ends_with(replaced)
+    expect saved_plan() == saved_plan("w") and run_command("v status") == run_command("w status")
+  })
+}
+
+test "voyages that have no id are told apart by their ports" with scenarios {
+  with_earlier_folder(() => {
+    without_id = saved_plan().replace(`"voyage":4511455616301839,`, "")
+    write_file("v/plan.json", without_id)
+    (command, sheet) = each(
+      ("draft - --as cy", change_header + "add,C,Oslo,Brest,1,0,0"),
+      ("amend 1 - --as ann", change_header + "add,C,Oslo,Brest,1,0,0"),
+      ("limits -", first_leg_taking(0, 200)),
+    )
+
+    slow = start_command("v {command}")
+    expect slow.wait_for_exit(5s) is none
+    other = without_id.replace("Oslo", "Bergen")
+    write_file("v/plan.json", other)
+    pipe_in(slow, sheet)
+    expect slow.wait_for_exit(1s) == 1 and slow.stderr() == replaced and saved_plan() == other
   })
 }
 
@@ -648,6 +648,7 @@ fn with_two_drafts(scene: fn()) {
   })
 }
 
+const replaced = "margins: v: the voyage was replaced while this command ran\n"
 const overtaken = "margins: draft 1 was amended by another command while this one ran\n"
 
 test "a waiting amendment keeps the old room, reserves no more, and is answered at once"
@@ -755,10 +756,7 @@ test "an amendment never reaches another draft that has its number" with scenari
     expect run_command("w draft add-c --as ann").exit_code == 0
     saved = saved_plan()
     restarted = saved_plan("w")
-    (plan, message) = each(
-      (restarted, "margins: v: the voyage was replaced while this command ran\n"),
-      (saved.replace(`"C"`, `"G"`), overtaken),
-    )
+    (plan, message) = each((restarted, replaced), (saved.replace(`"C"`, `"G"`), overtaken))
 
     write_file("v/plan.json", plan)
     pipe_in(ann, text_of("more-c"))
@@ -921,10 +919,19 @@ const wait_for_bob = """
 
   """
 
-test "the drafts in an earlier build's folder can be amended and shown" with scenarios {
+// This is the example's voyage. Ann's draft 1 would add FISH1, and bob's draft 2 would remove
+// PAPER1.
+fn with_earlier_folder(scene: fn()) {
   with_sheets(() => {
     expect run_command("v init limits.csv").exit_code == 0
     write_file("v/plan.json", plan_before_amendments.replace("\n", ""))
+    scene()
+  })
+}
+
+// The same, once ann has amended her draft to add WOOL1 and move STEEL1 as well.
+fn with_amended_draft(scene: fn()) {
+  with_earlier_folder(() => {
     write_change(
       "new.csv",
       """
@@ -935,7 +942,27 @@ test "the drafts in an earlier build's folder can be amended and shown" with sce
         """,
     )
     expect run_command("v amend 1 new.csv --as ann") == said("Draft 1 is amended.")
+    scene()
+  })
+}
 
+test "a draft in an earlier build's folder can be amended by its planner, and shown"
+    with scenarios {
+  with_amended_draft(() => {
+    expect run_command("v amend 1 new.csv --as bob") == stopped(1, "draft 1 belongs to ann")
+    expect run_command("v show 1") == said("""
+      action,container,from,to,weight,forward,starboard
+      remove,STEEL1,,,,,
+      add,FISH1,Oslo,Cadiz,8,-6,1.2
+      add,STEEL1,Oslo,Brest,30,3.5,-1
+      add,WOOL1,Oslo,Brest,4,2,0
+      """)
+  })
+}
+
+test "an amendment's wait or refusal gives totals that leave out its old change" with scenarios {
+  with_amended_draft(() => {
+    before = saved_plan()
     fish = change_header + "add,FISH1,Oslo,Cadiz,12.001,-6,1.2\n"
     expect run_command("v amend 1 - --as ann --wait 1s", input: fish)
       == CommandResult { exit_code: 4, stdout: wait_for_bob, stderr: wait_for_bob }
@@ -949,15 +976,13 @@ test "the drafts in an earlier build's folder can be amended and shown" with sce
       exit_code: 3,
     )
 
-    expect run_command("v amend 1 new.csv --as bob") == stopped(1, "draft 1 belongs to ann")
-    expect run_command("v show 1") == said("""
-      action,container,from,to,weight,forward,starboard
-      remove,STEEL1,,,,,
-      add,FISH1,Oslo,Cadiz,8,-6,1.2
-      add,STEEL1,Oslo,Brest,30,3.5,-1
-      add,WOOL1,Oslo,Brest,4,2,0
-      """)
+    expect saved_plan() == before
+  })
+}
 
+test "a session amends until it's granted, and commits that change beside other drafts"
+    with scenarios {
+  with_amended_draft(() => {
     write_change("salt10.csv", "add,SALT1,Brest,Cadiz,10,1,0")
     write_change("salt60.csv", "add,SALT1,Brest,Cadiz,60,1,0")
     write_change("more salt.csv", "add,SALT1,Brest,Cadiz,42,1,0")
@@ -1086,9 +1111,8 @@ test "limits reports a bad file as init does, or a missing voyage, and changes n
 
 test "an earlier build's folder can have its limits revised, and nothing else in it changes"
     with scenarios {
-  with_voyage(() => {
-    saved = plan_before_amendments.replace("\n", "")
-    write_file("v/plan.json", saved)
+  with_earlier_folder(() => {
+    saved = saved_plan()
     expect revise_to(0, 96) == said(revised)
     expect saved_plan() == saved.replace(`"max":100.00000`, `"max":96.00000`)
   })
@@ -1169,14 +1193,14 @@ test "new limits never reach a voyage that was started while they were being rea
   with_voyage(() => {
     slow = start_command("v limits -")
     expect slow.wait_for_exit(5s) is none
-    write_file("other.csv", limits_sheet.replace("Oslo", "Bergen"))
+    write_file("other.csv", other_ports_sheet)
     remove_file("v/plan.json")
     expect run_command("v init {start}").exit_code == 0
     before = saved_plan()
 
     pipe_in(slow, first_leg_taking(0, 200))
     expect slow.wait_for_exit(1s) == 1 and slow.stdout() == ""
-    expect slow.stderr() == "margins: v: the voyage was replaced while this command ran\n"
+    expect slow.stderr() == replaced
     expect saved_plan() == before
   })
 }
@@ -1488,7 +1512,7 @@ fn take_over(takeover: Takeover) {
 // Starts a voyage in `new`. Its ports and its draft 1 differ from v's, so none of ann's commands
 // could change it, even one that came late enough to read it.
 fn start_other_voyage() {
-  write_file("other.csv", limits_sheet.replace("Oslo", "Bergen"))
+  write_file("other.csv", other_ports_sheet)
   write_change("bergen", "add,G,Bergen,Brest,1,0,0")
   expect run_command("new init other.csv").exit_code == 0
   expect run_command("new draft bergen --as bob").exit_code == 0
@@ -1696,7 +1720,7 @@ test "a session whose folder was missing ends if another voyage turns up there" 
     before = saved_plan()
     ann.type_text("{reply}\n")
     expect ann.wait_for_exit(1s) == 1 and saved_plan() == before
-    expect ann.stderr().ends_with("margins: v: the voyage was replaced while this command ran\n")
+    expect ann.stderr().ends_with(replaced)
   })
 }
 
@@ -1856,14 +1880,31 @@ test "a move fails if a restored plan has other figures for its container" with 
   })
 }
 
-test "a voyage is started, corrected and moved through v/., and no sheet hides a row"
-    with scenarios {
+test "a voyage is started, and its cargo corrected and moved, through v/." with scenarios {
   with_sheets(() => {
     write_file("v/notes.txt", "Voyage 12\n")
     write_file("cargo.csv", example_cargo)
     expect run_command("v/. init limits.csv cargo.csv")
       == said("Started a voyage of 2 legs, with 3 containers.")
 
+    write_change("weighed.csv", "remove,STEEL1,,,,,\nadd,STEEL1,Oslo,Brest,40,4,-1")
+    expect run_command("v/. draft weighed.csv --as ann") == said("Granted as draft 1.")
+    expect run_command("v/. limits -", input: first_leg_taking(0, 90)) == said(
+      "Refused.\n  the weight from Oslo to Brest would be 88 to 98 t, and has to be 0 to 90 t",
+      exit_code: 3,
+    )
+
+    expect run_command("v/. commit 1 --as ann") == said("Draft 1 is committed.")
+
+    write_change("move.csv", "remove,STEEL1,,,,,\nadd,STEEL1,Oslo,Brest,40,5,-1")
+    session = run_command("v/. hold move.csv --as bob", input: "commit\n")
+    expect CommandResult { ..session, stderr: "" }
+      == said("Granted as draft 2.\nDraft 2 is committed.")
+  })
+}
+
+test "ditto marks are reported, unless they're quoted, and then every row counts" with scenarios {
+  with_example_voyage(() => {
     ditto = """
       action,container,from,to,weight,forward,starboard,note
       add,R1,Oslo,Brest,6,0,0,"reefer, frozen"
@@ -1880,16 +1921,11 @@ test "a voyage is started, corrected and moved through v/., and no sheet hides a
       "Refused.\n  the weight from Oslo to Brest would be 150 t, and has to be 0 to 100 t",
       exit_code: 3,
     )
+  })
+}
 
-    write_change("weighed.csv", "remove,STEEL1,,,,,\nadd,STEEL1,Oslo,Brest,40,4,-1")
-    expect run_command("v/. draft weighed.csv --as ann") == said("Granted as draft 1.")
-    expect run_command("v/. limits -", input: first_leg_taking(0, 90)) == said(
-      "Refused.\n  the weight from Oslo to Brest would be 88 to 98 t, and has to be 0 to 90 t",
-      exit_code: 3,
-    )
-
-    expect run_command("v/. commit 1 --as ann") == said("Draft 1 is committed.")
-
+test "a session reports ditto marks in a middle column, and goes on" with scenarios {
+  with_example_voyage(() => {
     write_change("move.csv", "remove,STEEL1,,,,,\nadd,STEEL1,Oslo,Brest,40,5,-1")
     write_file(
       "middle.csv",
@@ -1901,11 +1937,15 @@ test "a voyage is started, corrected and moved through v/., and no sheet hides a
         """,
     )
 
-    session = run_command("v/. hold move.csv --as bob", input: "amend middle.csv\ncommit\n")
+    session = run_command("v hold move.csv --as bob", input: "amend middle.csv\ncommit\n")
     expect session.stderr.contains("middle.csv: a quoted cell has a line break in it, on line 2\n")
     expect CommandResult { ..session, stderr: "" }
-      == said("Granted as draft 2.\nDraft 2 is committed.")
+      == said("Granted as draft 1.\nDraft 1 is committed.")
+  })
+}
 
+test "a note of two lines in the first cargo is reported" with scenarios {
+  with_sheets(() => {
     write_file(
       "noted.csv",
       "container,from,to,weight,forward,starboard,note\r\n"
