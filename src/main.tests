@@ -2,82 +2,16 @@
 import file_details
 import sim
 import server/scenarios {
-  CommandResult, HostProcess, becomes_true, main_host, check_all_or_nothing, check_concurrent,
+  CommandResult, HostProcess, becomes_true, check_all_or_nothing, check_concurrent, main_host,
   read_file, remove_file, run_command, start_command, write_file,
 }
 import ./plan { Outcome }
-
-const limits_sheet = """
-  from,to,min_weight,max_weight,min_trim,max_trim,min_list,max_list
-  Oslo,Brest,0,100,-500,500,-50,50
-  Brest,Cadiz,0,80,-500,500,-50,50
-  """
-
-const other_ports_sheet: Text = limits_sheet.replace("Oslo", "Bergen")
-
-const cargo_sheet = """
-  container,from,to,weight,forward,starboard
-  A,Oslo,Cadiz,40,2.5,0
-  B,Oslo,Brest,30,-5,1
-
-  """
-
-const example_cargo = """
-  container,from,to,weight,forward,starboard
-  TIMBER1,Oslo,Cadiz,30,2.5,0
-  PAPER1,Oslo,Brest,28,-5,1
-  STEEL1,Oslo,Brest,30,4,-1
-  """
-
-fn with_sheets(scene: fn()) {
-  scenarios.run(main, autostart: false, () => {
-    write_file("limits.csv", limits_sheet)
-    write_file("cargo.csv", cargo_sheet)
-    scene()
-  })
-}
-
-const change_header = "action,container,from,to,weight,forward,starboard\n"
-
-fn write_change(name: Str, rows: Str) { write_file(name, "{change_header}{rows}\n") }
-
-// The voyage is in the folder v, with room for 30 t on its first leg and 40 t on its second.
-fn with_voyage(scene: fn()) {
-  with_sheets(() => {
-    expect run_command("v init limits.csv cargo.csv")
-      == said("Started a voyage of 2 legs, with 2 containers.")
-    write_change("add-c", "add,C,Oslo,Cadiz,20,0,0")
-    write_change("add-d", "add,D,Oslo,Brest,25,0,0")
-    write_change("remove-b", "remove,B,,,,,")
-    scene()
-  })
-}
-
-// The voyage in v is the example's, with 88 t aboard of 100 on its first leg.
-fn with_example_voyage(scene: fn()) {
-  with_sheets(() => {
-    write_file("cargo.csv", example_cargo)
-    expect run_command("v init limits.csv cargo.csv")
-      == said("Started a voyage of 2 legs, with 3 containers.")
-    scene()
-  })
-}
-
-fn text_of(file: Str) -> Text { read_file(file) else panic("the test has written {file}") }
-fn saved_plan(folder: Str = "v") -> Text { text_of("{folder}/plan.json") }
-
-// Gives a waiting command the whole of its input.
-fn pipe_in(command: HostProcess, text: Str) {
-  command.type_text(text)
-  command.close_input()
-}
-
-fn said(text: Str, exit_code: Int = 0) -> CommandResult {
-  CommandResult { exit_code, stdout: "{text}\n" }
-}
-
-fn stopped(exit_code: Int, message: Str) -> CommandResult {
-  CommandResult { exit_code, stderr: "margins: {message}\n" }
+import ./scenes/helpers {
+  cargo_sheet, change_header, example_cargo, first_leg_taking, has_c, limits_header,
+  other_ports_sheet, overtaken, pipe_in, rearrange, replaced, revise_to, revised, said, saved_plan,
+  shown, start_holding, start_suspended, stopped, text_of, wait_for_ann, with_amended_draft,
+  with_earlier_folder, with_example_voyage, with_open_draft, with_sheets, with_two_drafts,
+  with_voyage, write_change, write_limits,
 }
 
 test "a new voyage shows its cargo and its margins" with scenarios {
@@ -217,9 +151,6 @@ test "a draft is closed once, by its planner, who may safely ask again" with sce
   })
 }
 
-// What `show` prints for a draft with these rows.
-fn shown(rows: Str) -> CommandResult { said(change_header + rows) }
-
 test "show prints an open draft as a change, and says why it can't print another" with scenarios {
   with_voyage(() => {
     write_change("swap", "add,C,Oslo,Brest,9.500,1.50,0\nremove,B,,,,,")
@@ -233,7 +164,7 @@ test "show prints an open draft as a change, and says why it can't print another
   })
 }
 
-// Each of these runs while ann's draft 1 would add C, which leaves 10 t on the first leg.
+// Each of these runs beside another command, in the voyage that `with_open_draft` starts.
 table Move | arguments: Str {
   commit   | "v commit 1 --as ann"
   drop     | "v drop 1 --as ann"
@@ -242,15 +173,6 @@ table Move | arguments: Str {
   add_f    | "v draft add-f --as di"
   remove_b | "v draft remove-b --as ed"
   status   | "v status"
-}
-
-fn with_open_draft(scene: fn()) {
-  with_voyage(() => {
-    write_change("add-e", "add,E,Oslo,Brest,6,0,0")
-    write_change("add-f", "add,F,Oslo,Brest,6,0,0")
-    expect run_command("v draft add-c --as ann").exit_code == 0
-    scene()
-  })
 }
 
 test "two planners at once act as if one went after the other" with scenarios {
@@ -262,13 +184,6 @@ test "whatever fails, a grant, a commit or a drop is made whole or not at all" w
   move: Move = each(:commit, :drop, :add_e)
   with_open_draft(() => check_all_or_nothing(move.arguments, reads: ["v status", "v cargo"]))
 }
-
-const wait_for_ann = """
-  Wait for draft 1.
-    the weight from Oslo to Brest would be 95 to 115 t, and has to be 0 to 100 t
-    draft 1 (ann) would change the weight from Oslo to Brest by +20 t
-
-  """
 
 test "a waiting planner is answered as soon as the draft is closed" with scenarios {
   (command, exit_code, verdict) =
@@ -293,15 +208,6 @@ test "a wait that runs out changes nothing" with scenarios {
     expect run_command("v status") == before
   })
 }
-
-// Starts a session in which ann holds the draft that would add C.
-fn start_holding() -> HostProcess {
-  ann = start_command("v hold add-c --as ann")
-  expect becomes_true(1s, () => ann.stdout() == "Granted as draft 1.\n")
-  ann
-}
-
-fn has_c() -> Bool { run_command("v cargo").stdout.contains("\nC,") }
 
 test "a session keeps its room until its planner decides" with scenarios {
   (word, outcome) = each(("commit", "committed"), ("drop", "dropped"))
@@ -463,16 +369,6 @@ test "a session isn't taken for dead while it commits" with scenarios {
       second_input: "commit\n",
     )
   )
-}
-
-// Starts a command, and suspends it as Ctrl-Z would while it reads the plan.
-fn start_suspended(arguments: Str) -> HostProcess {
-  scenarios.set_disk_fault(:stalled("v/plan.json"))
-  command = start_command(arguments)
-  expect command.wait_for_exit(1s) is none
-  command.signal(:stop)
-  scenarios.set_disk_fault(:ok)
-  command
 }
 
 test "a suspended status holds up nobody's commit" with scenarios {
@@ -637,19 +533,6 @@ test "an amendment and another command at once act as if one went after the othe
   (first, second) = if each(false, true) { (amendment, other) } else { (other, amendment) }
   with_open_draft(() => check_concurrent(first, second, reads: ["v status"]))
 }
-
-// Ann's draft 1 would add C, and bob's draft 2 would remove B. The change in more-c has to wait for
-// bob's.
-fn with_two_drafts(scene: fn()) {
-  with_open_draft(() => {
-    expect run_command("v draft remove-b --as bob") == said("Granted as draft 2.")
-    write_change("more-c", "add,C,Oslo,Cadiz,35,0,0")
-    scene()
-  })
-}
-
-const replaced = "margins: v: the voyage was replaced while this command ran\n"
-const overtaken = "margins: draft 1 was amended by another command while this one ran\n"
 
 test "a waiting amendment keeps the old room, reserves no more, and is answered at once"
     with scenarios {
@@ -892,59 +775,12 @@ test "a waiting amendment fails once its draft's session is killed" with scenari
   })
 }
 
-// A build that couldn't amend drafts saved this, on one line.
-const plan_before_amendments = """
-  \{"voyage":4511455616301839,"ports":["Oslo","Brest","Cadiz"],
-  "limits":[\{"leg":0,"measure":"weight","min":0.00000,"max":100.00000},
-  \{"leg":0,"measure":"trim","min":-500.00000,"max":500.00000},
-  \{"leg":0,"measure":"list","min":-50.00000,"max":50.00000},
-  \{"leg":1,"measure":"weight","min":0.00000,"max":80.00000},
-  \{"leg":1,"measure":"trim","min":-500.00000,"max":500.00000},
-  \{"leg":1,"measure":"list","min":-50.00000,"max":50.00000}],
-  "settled":[\{"id":"TIMBER1","load_port":0,"discharge_port":2,"weight":30.000,
-  "forward":2.50,"starboard":0.00},
-  \{"id":"STEEL1","load_port":0,"discharge_port":1,"weight":30.000,"forward":4.00,
-  "starboard":-1.00}],
-  "drafts":[\{"number":1,"planner":"ann","removes":[],"adds":[\{"id":"FISH1","load_port":0,
-  "discharge_port":2,"weight":8.000,"forward":-8.00,"starboard":1.20}]},
-  \{"number":2,"planner":"bob","removes":[\{"id":"PAPER1","load_port":0,"discharge_port":1,
-  "weight":28.000,"forward":-5.00,"starboard":1.00}],"adds":[]}],"granted":2,"holds":[],
-  "closed":[]}
-  """
-
 const wait_for_bob = """
   Wait for draft 2.
     the weight from Oslo to Brest would be 72.001 to 100.001 t, and has to be 0 to 100 t
     draft 2 (bob) would change the weight from Oslo to Brest by -28 t
 
   """
-
-// This is the example's voyage. Ann's draft 1 would add FISH1, and bob's draft 2 would remove
-// PAPER1.
-fn with_earlier_folder(scene: fn()) {
-  with_sheets(() => {
-    expect run_command("v init limits.csv").exit_code == 0
-    write_file("v/plan.json", plan_before_amendments.replace("\n", ""))
-    scene()
-  })
-}
-
-// The same, once ann has amended her draft to add WOOL1 and move STEEL1 as well.
-fn with_amended_draft(scene: fn()) {
-  with_earlier_folder(() => {
-    write_change(
-      "new.csv",
-      """
-        add,WOOL1,Oslo,Brest,4.000,2,0
-        add,STEEL1,Oslo,Brest,30,3.50,-1
-        remove,STEEL1,,,,,
-        add,FISH1,Oslo,Cadiz,8,-6,1.2
-        """,
-    )
-    expect run_command("v amend 1 new.csv --as ann") == said("Draft 1 is amended.")
-    scene()
-  })
-}
 
 test "a draft in an earlier build's folder can be amended by its planner, and shown"
     with scenarios {
@@ -1020,11 +856,6 @@ test "a session amends until it's granted, and commits that change beside other 
   })
 }
 
-const limits_header = "from,to,min_weight,max_weight,min_trim,max_trim,min_list,max_list\n"
-const revised = "The limits are revised."
-
-fn write_limits(name: Str, rows: Str) { write_file(name, "{limits_header}{rows}\n") }
-
 test "the limits are refused or revised, and then judge changes and show in status" with scenarios {
   with_example_voyage(() => {
     write_limits("shallow", "Oslo,Brest,0,87.999,-500,500,-1,50\nBrest,Cadiz,0,80,-500,70,-50,50")
@@ -1069,13 +900,6 @@ test "the limits are refused or revised, and then judge changes and show in stat
         add FISH1, 24.5 t, Oslo to Cadiz
       """)
   })
-}
-
-// The usual limits, except for the weight on the first leg.
-fn first_leg_taking(min: Int, max: Int) -> Text { limits_sheet.replace(",0,100,", ",{min},{max},") }
-
-fn revise_to(min: Int, max: Int) -> CommandResult {
-  run_command("v limits -", input: first_leg_taking(min, max))
 }
 
 test "limits that an open draft could break are refused, and the draft can still commit"
@@ -1469,10 +1293,6 @@ test "every command takes another spelling of the folder's name as the plain one
   })
 }
 
-fn rearrange(change: fn() fails io.Error) {
-  main_host().run_function(() => change() catch e { panic("{e}") })
-}
-
 test "a commit that's suspended during its turn leaves a new voyage alone" with scenarios {
   with_open_draft(() => {
     ann = start_suspended("v commit 1 --as ann")
@@ -1755,6 +1575,7 @@ table Stowage | cells: Str {
 
 // A colleague's draft, which would leave the container M like this, or else ashore.
 data Restowal { stowage: Stowage?, outcome: Outcome }
+
 type Restowals = List<Restowal> where it.size <= 4
 
 // Returns what's then aboard.
