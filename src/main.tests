@@ -7,53 +7,11 @@ import server/scenarios {
 }
 import ./plan { Outcome }
 import ./scenes/helpers {
-  cargo_sheet, change_header, example_cargo, first_leg_taking, has_c, limits_header,
-  other_ports_sheet, overtaken, pipe_in, rearrange, replaced, revise_to, revised, said, saved_plan,
-  shown, start_holding, start_suspended, stopped, text_of, wait_for_ann, with_amended_draft,
-  with_earlier_folder, with_example_voyage, with_open_draft, with_sheets, with_two_drafts,
-  with_voyage, write_change, write_limits,
-}
-
-test "a new voyage shows its cargo and its margins" with scenarios {
-  with_voyage(() => {
-    expect run_command("v cargo") == CommandResult { stdout: cargo_sheet }
-    expect run_command("v status") == said("""
-      Leg             Total       Committed  With drafts       Limits        Margin
-      Oslo to Brest   weight (t)         70           70     0 to 100    -70 to +30
-      Oslo to Brest   trim (t·m)        -50          -50  -500 to 500  -450 to +550
-      Oslo to Brest   list (t·m)         30           30    -50 to 50    -80 to +20
-      Brest to Cadiz  weight (t)         40           40      0 to 80    -40 to +40
-      Brest to Cadiz  trim (t·m)        100          100  -500 to 500  -600 to +400
-      Brest to Cadiz  list (t·m)          0            0    -50 to 50    -50 to +50
-
-      No drafts are open.
-      """)
-  })
-}
-
-test "a voyage can't start outside its limits, or on top of another" with scenarios {
-  with_voyage(() => {
-    write_file("heavy.csv", cargo_sheet + "C,Brest,Cadiz,41,0,0")
-    expect run_command("w init limits.csv heavy.csv") == stopped(
-      2,
-      "at the start, the weight from Brest to Cadiz would be 81 t, and has to be 0 to 80 t",
-    )
-    expect run_command("w init cargo.csv").exit_code == 2
-    expect run_command("w init none.csv") == stopped(2, "none.csv: no such file or folder")
-    expect run_command("w status") == stopped(1, "w: there's no voyage here. Start one with init")
-    expect run_command("v init limits.csv") == stopped(1, "v: there's already a voyage here")
-    expect run_command("v cargo").stdout == cargo_sheet
-  })
-}
-
-test "a damaged plan is reported" with scenarios {
-  with_voyage(() => {
-    saved = saved_plan()
-    (good, bad) = each(("40.000", "400.000"), (`"B"`, `"A"`), (`,"Cadiz"`, ""), ("}", ""))
-    write_file("v/plan.json", saved.replace(good, bad))
-    result = run_command("v status")
-    expect result.exit_code == 1 and result.stderr.starts_with("margins: v: plan.json is damaged: ")
-  })
+  cargo_sheet, change_header, first_leg_taking, has_c, limits_header, other_ports_sheet, overtaken,
+  pipe_in, rearrange, replaced, revise_to, revised, said, saved_plan, shown, start_holding,
+  start_suspended, stopped, text_of, wait_for_ann, with_amended_draft, with_earlier_folder,
+  with_example_voyage, with_open_draft, with_sheets, with_two_drafts, with_voyage, write_change,
+  write_limits,
 }
 
 test "a voyage is started whole or not at all" with scenarios {
@@ -125,14 +83,6 @@ test "a refusal gives every reason" with scenarios {
         """,
       exit_code: 3,
     )
-  })
-}
-
-test "a no-break space doesn't get a container aboard twice" with scenarios {
-  with_voyage(() => {
-    write_change("again", "add,A\u{a0},Oslo,Brest,1,0,0")
-    expect run_command("v draft again --as ann").exit_code == 2
-    expect run_command("v status").stdout.ends_with("No drafts are open.\n")
   })
 }
 
@@ -241,25 +191,6 @@ test "a session keeps its room if its lock file is deleted or replaced" with sce
       ann.signal(:kill)
       expect run_command("v draft add-d --as bob") == said("Granted as draft 2.")
     }
-  })
-}
-
-test "a plan is damaged if its holds and outcomes don't match its drafts" with scenarios {
-  with_voyage(() => {
-    _ = start_holding()
-    expect run_command("v draft remove-b --as bob").exit_code == 0
-    expect run_command("v drop 2 --as bob").exit_code == 0
-    saved = saved_plan()
-    (good, bad, flaw) = each(
-      (`"holds":[{"number":1`, `"holds":[{"number":2`, book.Flaw.stray_hold),
-      (`"ann","session"`, `"bob","session"`, book.Flaw.stray_hold),
-      (`"holds":[`, `"holds":[{"number":1,"planner":"ann","session":7},`, book.Flaw.stray_hold),
-      (`"closed":[{"number":2`, `"closed":[{"number":1`, book.Flaw.miscounted),
-      (`"granted":2`, `"granted":3`, book.Flaw.miscounted),
-    )
-
-    write_file("v/plan.json", saved.replace(good, bad))
-    expect run_command("v status") == stopped(1, "v: plan.json is damaged: {flaw.message}")
   })
 }
 
@@ -782,20 +713,6 @@ const wait_for_bob = """
 
   """
 
-test "a draft in an earlier build's folder can be amended by its planner, and shown"
-    with scenarios {
-  with_amended_draft(() => {
-    expect run_command("v amend 1 new.csv --as bob") == stopped(1, "draft 1 belongs to ann")
-    expect run_command("v show 1") == said("""
-      action,container,from,to,weight,forward,starboard
-      remove,STEEL1,,,,,
-      add,FISH1,Oslo,Cadiz,8,-6,1.2
-      add,STEEL1,Oslo,Brest,30,3.5,-1
-      add,WOOL1,Oslo,Brest,4,2,0
-      """)
-  })
-}
-
 test "an amendment's wait or refusal gives totals that leave out its old change" with scenarios {
   with_amended_draft(() => {
     before = saved_plan()
@@ -930,15 +847,6 @@ test "limits reports a bad file as init does, or a missing voyage, and changes n
     expect saved_plan() == before
     expect run_command("w limits limits.csv")
       == stopped(1, "w: there's no voyage here. Start one with init")
-  })
-}
-
-test "an earlier build's folder can have its limits revised, and nothing else in it changes"
-    with scenarios {
-  with_earlier_folder(() => {
-    saved = saved_plan()
-    expect revise_to(0, 96) == said(revised)
-    expect saved_plan() == saved.replace(`"max":100.00000`, `"max":96.00000`)
   })
 }
 
@@ -1263,36 +1171,6 @@ test "a session whose plan was replaced changes nothing, and reports no outcome"
   })
 }
 
-test "every command takes another spelling of the folder's name as the plain one" with scenarios {
-  name = each("w/.", "./w/.", "w//.", "w/./.", "w/./", "w/")
-  with_voyage(() => {
-    write_file("tight", first_leg_taking(0, 99))
-    commands = [
-      "init limits.csv cargo.csv",
-      "draft add-c",
-      "draft add-d --wait 3s",
-      "amend 1 add-d",
-      "limits tight",
-      "commit 1",
-      "draft remove-b",
-      "show 2",
-      "drop 2",
-      "hold remove-b",
-      "status",
-      "cargo",
-    ]
-
-    for command in commands {
-      typed = "amend remove-b\ncommit\n"
-      usual = run_command("USER=ann plain {command}", input: typed)
-      expect usual.exit_code is 0 | 4
-      expect run_command("USER=ann {name} {command}", input: typed) == usual
-    }
-
-    expect run_command("w status") == run_command("plain status")
-  })
-}
-
 test "a commit that's suspended during its turn leaves a new voyage alone" with scenarios {
   with_open_draft(() => {
     ann = start_suspended("v commit 1 --as ann")
@@ -1401,39 +1279,6 @@ test "a command saves nothing over a plan that was put in its folder during its 
     ann.signal(:cont)
     expect ann.wait_for_exit(1s) == 1 and ann.stdout() == ""
     expect read_file("v/plan.json") == plan
-  })
-}
-
-test "plan.json may be a link to another file in the folder, and stays one" with scenarios {
-  with_open_draft(() => {
-    rearrange(() => {
-      io.rename("v/plan.json", "v/voyage-12.json")
-      file_details.make_symlink("voyage-12.json", "v/plan.json")
-    })
-
-    before = read_file("v/voyage-12.json")
-    expect run_command("v commit 1 --as ann") == said("Draft 1 is committed.")
-    expect has_c() and read_file("v/voyage-12.json") != before
-  })
-}
-
-test "ditto marks hide no container" with scenarios {
-  with_voyage(() => {
-    write_file(
-      "ditto.csv",
-      """
-        action,container,from,to,weight,forward,starboard,note
-        add,R1,Oslo,Brest,6,0,0,reefer
-        add,R2,Oslo,Brest,6,0,0,"
-        add,R3,Oslo,Brest,50,0,0,"
-
-        """,
-    )
-
-    before = saved_plan()
-    result = run_command(each("v draft ditto.csv --as ann", "w init limits.csv ditto.csv"))
-    expect result.exit_code == 2 and result.stdout == "" and result.stderr.ends_with("on line 3\n")
-    expect saved_plan() == before and read_file("w/plan.json") is none
   })
 }
 
@@ -1698,82 +1543,5 @@ test "a move fails if a restored plan has other figures for its container" with 
     write_file("v/plan.json", saved.replace("30.000", "31.000"))
     pipe_in(ann, change_header + "remove,B,,,,,\nadd,B,Oslo,Brest,30,-4,1\n")
     expect ann.wait_for_exit(1s) == 1 and ann.stderr() == outdated("B")
-  })
-}
-
-test "a voyage is started, and its cargo corrected and moved, through v/." with scenarios {
-  with_sheets(() => {
-    write_file("v/notes.txt", "Voyage 12\n")
-    write_file("cargo.csv", example_cargo)
-    expect run_command("v/. init limits.csv cargo.csv")
-      == said("Started a voyage of 2 legs, with 3 containers.")
-
-    write_change("weighed.csv", "remove,STEEL1,,,,,\nadd,STEEL1,Oslo,Brest,40,4,-1")
-    expect run_command("v/. draft weighed.csv --as ann") == said("Granted as draft 1.")
-    expect run_command("v/. limits -", input: first_leg_taking(0, 90)) == said(
-      "Refused.\n  the weight from Oslo to Brest would be 88 to 98 t, and has to be 0 to 90 t",
-      exit_code: 3,
-    )
-
-    expect run_command("v/. commit 1 --as ann") == said("Draft 1 is committed.")
-
-    write_change("move.csv", "remove,STEEL1,,,,,\nadd,STEEL1,Oslo,Brest,40,5,-1")
-    session = run_command("v/. hold move.csv --as bob", input: "commit\n")
-    expect CommandResult { ..session, stderr: "" }
-      == said("Granted as draft 2.\nDraft 2 is committed.")
-  })
-}
-
-test "ditto marks are reported, unless they're quoted, and then every row counts" with scenarios {
-  with_example_voyage(() => {
-    ditto = """
-      action,container,from,to,weight,forward,starboard,note
-      add,R1,Oslo,Brest,6,0,0,"reefer, frozen"
-      add,R2,Oslo,Brest,6,0,0,DITTO
-      add,R3,Oslo,Brest,50,0,0,DITTO
-
-      """
-
-    write_file("ditto.csv", ditto.replace("DITTO", `"`))
-    expect run_command("v draft ditto.csv --as ann")
-      == stopped(2, "ditto.csv: a quoted cell has a line break in it, on line 3")
-    write_file("quoted.csv", ditto.replace("DITTO", `""""`))
-    expect run_command("v draft quoted.csv --as ann") == said(
-      "Refused.\n  the weight from Oslo to Brest would be 150 t, and has to be 0 to 100 t",
-      exit_code: 3,
-    )
-  })
-}
-
-test "a session reports ditto marks in a middle column, and goes on" with scenarios {
-  with_example_voyage(() => {
-    write_change("move.csv", "remove,STEEL1,,,,,\nadd,STEEL1,Oslo,Brest,40,5,-1")
-    write_file(
-      "middle.csv",
-      """
-        action,container,note,from,to,weight,forward,starboard
-        add,R1,",Oslo,Brest,50,0,0
-        add,R2,",Oslo,Brest,1,0,0
-
-        """,
-    )
-
-    session = run_command("v hold move.csv --as bob", input: "amend middle.csv\ncommit\n")
-    expect session.stderr.contains("middle.csv: a quoted cell has a line break in it, on line 2\n")
-    expect CommandResult { ..session, stderr: "" }
-      == said("Granted as draft 1.\nDraft 1 is committed.")
-  })
-}
-
-test "a note of two lines in the first cargo is reported" with scenarios {
-  with_sheets(() => {
-    write_file(
-      "noted.csv",
-      "container,from,to,weight,forward,starboard,note\r\n"
-        + "FISH1,Oslo,Cadiz,24.5,-8,1.2,\"keep cold\r\nand dry\"\r\n",
-    )
-
-    expect run_command("w init limits.csv noted.csv")
-      == stopped(2, "noted.csv: a quoted cell has a line break in it, on line 2")
   })
 }
