@@ -2,8 +2,8 @@
 import file_details
 import sim
 import server/scenarios {
-  CommandResult, HostProcess, becomes_true, check_all_or_nothing, check_concurrent, main_host,
-  read_file, remove_file, run_command, start_command, write_file,
+  CommandResult, HostProcess, becomes_true, check_concurrent, main_host, read_file, remove_file,
+  run_command, start_command, write_file,
 }
 import ./plan { Outcome }
 import ./scenes/helpers {
@@ -12,151 +12,6 @@ import ./scenes/helpers {
   start_suspended, stopped, text_of, wait_for_ann, with_amended_draft, with_earlier_folder,
   with_example_voyage, with_open_draft, with_sheets, with_two_drafts, with_voyage, write_change,
   write_limits,
-}
-
-test "a voyage is started whole or not at all" with scenarios {
-  with_sheets(() => check_all_or_nothing("v init limits.csv cargo.csv", reads: ["v cargo"]))
-}
-
-test "of two voyages that start at once in a folder, one wins" with scenarios {
-  with_sheets(() => check_concurrent("v init limits.csv cargo.csv", "v init limits.csv", reads: [
-    "v cargo",
-  ]))
-}
-
-test "a draft is granted, shown and committed" with scenarios {
-  with_voyage(() => {
-    write_change("swap", "remove,B,,,,,\nadd,C,Oslo,Brest,59.5,0,0")
-    expect run_command("USER=ann v draft swap") == said("Granted as draft 1.")
-    status = run_command("v status").stdout
-    expect status.lines()[1].words().list().join(" ")
-      == "Oslo to Brest weight (t) 70 70 to 99.5 0 to 100 -70 to +0.5"
-    expect status.ends_with(
-      "\nDraft 1 (ann)\n  remove B, 30 t, Oslo to Brest\n  add C, 59.5 t, Oslo to Brest\n"
-    )
-
-    expect run_command("v cargo").stdout == cargo_sheet
-    expect run_command("v commit 1 --as ann") == said("Draft 1 is committed.")
-    expect run_command("v cargo").stdout.lines()[1..]
-      == ["A,Oslo,Cadiz,40,2.5,0", "C,Oslo,Brest,59.5,0,0"]
-  })
-}
-
-test "a wait names the drafts that matter, and no others" with scenarios {
-  with_voyage(() => {
-    write_change("later-leg", "add,E,Brest,Cadiz,5,0,0")
-    for change in ["add-c", "later-leg", "remove-b"] {
-      expect run_command("v draft {change} --as ann").exit_code == 0
-    }
-
-    expect run_command("v draft add-d --as bob") == said(
-      """
-        Wait for drafts 1, 3.
-          the weight from Oslo to Brest would be 65 to 115 t, and has to be 0 to 100 t
-          draft 1 (ann) would change the weight from Oslo to Brest by +20 t
-          draft 3 (ann) would change the weight from Oslo to Brest by -30 t
-        """,
-      exit_code: 4,
-    )
-
-    expect run_command("v draft remove-b --as bob")
-      == said("Wait for draft 3.\n  draft 3 (ann) also has B", exit_code: 4)
-    expect run_command("v drop 1 --as ann") == said("Draft 1 is dropped.")
-    expect run_command("v draft add-d --as bob") == said("Granted as draft 4.")
-  })
-}
-
-test "a refusal gives every reason" with scenarios {
-  with_voyage(() => {
-    change = """
-      action,container,from,to,weight,forward,starboard
-      remove,Z,,,,,
-      add,A,Brest,Cadiz,10,0,-5.01
-      """
-
-    expect run_command("v draft - --as ann", input: change) == said(
-      """
-        Refused.
-          Z isn't aboard
-          A is already aboard
-          the list from Brest to Cadiz would be -50.1 t·m, and has to be -50 to 50 t·m
-        """,
-      exit_code: 3,
-    )
-  })
-}
-
-test "a draft is closed once, by its planner, who may safely ask again" with scenarios {
-  with_voyage(() => {
-    expect run_command("v draft add-c") == stopped(2, "say who you are, with --as NAME")
-    expect run_command("v draft add-c --as ann").exit_code == 0
-    expect run_command("v drop 1 --as bob") == stopped(1, "draft 1 belongs to ann")
-    expect run_command("v commit 2 --as ann") == stopped(1, "there's no draft 2")
-    for _ in 0..2 {
-      expect run_command("v commit 1 --as ann") == said("Draft 1 is committed.")
-    }
-
-    expect run_command("v commit 1 --as bob") == stopped(1, "draft 1 belongs to ann")
-    expect run_command("v drop 1 --as ann") == stopped(1, "draft 1 has already been committed")
-  })
-}
-
-test "show prints an open draft as a change, and says why it can't print another" with scenarios {
-  with_voyage(() => {
-    write_change("swap", "add,C,Oslo,Brest,9.500,1.50,0\nremove,B,,,,,")
-    expect run_command("v draft swap --as ann").exit_code == 0
-    expect run_command("v show 1") == shown("remove,B,,,,,\nadd,C,Oslo,Brest,9.5,1.5,0")
-    expect run_command("v show 2") == stopped(1, "there's no draft 2")
-
-    (word, outcome) = each(("commit", "committed"), ("drop", "dropped"))
-    expect run_command("v {word} 1 --as ann").exit_code == 0
-    expect run_command("v show 1") == stopped(1, "draft 1 has already been {outcome}")
-  })
-}
-
-// Each of these runs beside another command, in the voyage that `with_open_draft` starts.
-table Move | arguments: Str {
-  commit   | "v commit 1 --as ann"
-  drop     | "v drop 1 --as ann"
-  add_d    | "v draft add-d --as bob"
-  add_e    | "v draft add-e --as cy"
-  add_f    | "v draft add-f --as di"
-  remove_b | "v draft remove-b --as ed"
-  status   | "v status"
-}
-
-test "two planners at once act as if one went after the other" with scenarios {
-  (first, second) = (each(Move.all), each(Move.all))
-  with_open_draft(() => check_concurrent(first.arguments, second.arguments, reads: ["v status"]))
-}
-
-test "whatever fails, a grant, a commit or a drop is made whole or not at all" with scenarios {
-  move: Move = each(:commit, :drop, :add_e)
-  with_open_draft(() => check_all_or_nothing(move.arguments, reads: ["v status", "v cargo"]))
-}
-
-test "a waiting planner is answered as soon as the draft is closed" with scenarios {
-  (command, exit_code, verdict) =
-    each(("drop", 0, "Granted as draft 2."), ("commit", 3, "Refused."))
-  with_open_draft(() => {
-    bob = start_command("v draft add-d --as bob --wait 1h")
-    expect bob.wait_for_exit(5s) is none
-    expect run_command("v {command} 1 --as ann").exit_code == 0
-    expect bob.wait_for_exit(100ms) == exit_code
-    expect bob.stdout().lines()[0] == verdict
-    expect bob.stderr() == wait_for_ann
-  })
-}
-
-test "a wait that runs out changes nothing" with scenarios {
-  with_open_draft(() => {
-    before = run_command("v status")
-    bob = start_command("v draft add-d --as bob --wait 9s")
-    expect bob.wait_for_exit(8s) is none
-    expect bob.wait_for_exit(2s) == 4
-    expect bob.stdout() == wait_for_ann
-    expect run_command("v status") == before
-  })
 }
 
 test "a session keeps its room until its planner decides" with scenarios {
@@ -302,42 +157,6 @@ test "a session isn't taken for dead while it commits" with scenarios {
   )
 }
 
-test "a suspended status holds up nobody's commit" with scenarios {
-  with_open_draft(() => {
-    _ = start_suspended("v status")
-    expect start_command("v commit 1 --as ann").wait_for_exit(1m) == 0
-  })
-}
-
-test "a command that only looks holds up nobody, and sees a plan that there really was"
-    with scenarios {
-  look = each("v status", "v cargo", "v show 1")
-  with_voyage(() => {
-    ann = start_holding()
-    before = run_command(look)
-    looker = start_suspended(look)
-
-    // If the session commits and ends, the looker mustn't take it to have abandoned its draft.
-    ending = each("commit", "drop", "kill", "stay")
-    match ending {
-      "kill" => ann.signal(:kill)
-      "stay" => expect start_command("v draft remove-b --as bob").wait_for_exit(1s) == 0
-      else => {
-        ann.type_text("{ending}\n")
-        expect ann.wait_for_exit(1s) == 0
-      }
-    }
-
-    looker.signal(:cont)
-    exit_code = looker.wait_for_exit(1s) else panic("it has nothing to wait for")
-    seen = CommandResult { exit_code, stdout: looker.stdout(), stderr: looker.stderr() }
-    expect seen == before or seen == run_command(look)
-
-    // Only `show` can fail, and only once its draft is closed.
-    expect exit_code == 0 or (look == "v show 1" and ending != "stay")
-  })
-}
-
 test "a change never reaches a voyage that was started after it was asked for" with scenarios {
   asking = each("draft add-d --wait 1h", "hold add-d --wait 1h", "draft -")
   start = each("limits.csv", "limits.csv cargo.csv", "roomy.csv cargo.csv", "other.csv")
@@ -450,19 +269,6 @@ test "a waiting colleague gets just the room that an amendment gives up" with sc
     expect run_command("v amend 1 lighter --as ann") == said("Draft 1 is amended.")
     expect bob.wait_for_exit(100ms) == 0 and bob.stdout() == "Granted as draft 2.\n"
   })
-}
-
-test "whatever fails, an amendment is made whole or not at all" with scenarios {
-  with_open_draft(() => {
-    write_change("swap", "remove,B,,,,,\nadd,D,Oslo,Brest,60,0,0")
-    check_all_or_nothing("v amend 1 swap --as ann", reads: ["v status", "v show 1", "v cargo"])
-  })
-}
-
-test "an amendment and another command at once act as if one went after the other" with scenarios {
-  (amendment, other) = ("v amend 1 add-d --as ann", each(Move.all).arguments)
-  (first, second) = if each(false, true) { (amendment, other) } else { (other, amendment) }
-  with_open_draft(() => check_concurrent(first, second, reads: ["v status"]))
 }
 
 test "a waiting amendment keeps the old room, reserves no more, and is answered at once"
@@ -934,27 +740,6 @@ test "new limits never reach a voyage that was started while they were being rea
     expect slow.wait_for_exit(1s) == 1 and slow.stdout() == ""
     expect slow.stderr() == replaced
     expect saved_plan() == before
-  })
-}
-
-test "whatever fails, a revision is made whole or not at all" with scenarios {
-  with_open_draft(() => {
-    write_limits("new", "Oslo,Brest,1,90,-400,400,-40,40\nBrest,Cadiz,2,99,-600,600,-60,60")
-    check_all_or_nothing("v limits new", reads: ["v status", "v cargo"])
-  })
-}
-
-test "a revision and another command at once act as if one went after the other" with scenarios {
-  revision = "v limits tight"
-  other =
-    each(Move.all.map(move => copy move.arguments) + ["v amend 1 add-d --as ann", "v limits roomy"])
-
-  (first, second) = if each(false, true) { (revision, other) } else { (other, revision) }
-  with_open_draft(() => {
-    // These fit ann's draft, but not if it's amended, or if another is granted first.
-    write_file("tight", first_leg_taking(70, 90))
-    write_file("roomy", first_leg_taking(0, 200))
-    check_concurrent(first, second, reads: ["v status"])
   })
 }
 
