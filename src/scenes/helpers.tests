@@ -151,6 +151,8 @@ pub fn start_holding() -> HostProcess {
   ann
 }
 
+pub const session_replies: List<Text> = ["commit", "drop", "amend add-d"]
+
 // Starts a command, and suspends it as Ctrl-Z would while it reads the plan.
 pub fn start_suspended(arguments: Str) -> HostProcess {
   scenarios.set_disk_fault(:stalled("v/plan.json"))
