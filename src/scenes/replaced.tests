@@ -1,46 +1,19 @@
-// These tests run the real main on a simulated machine.
+// A command never changes any voyage but the one that it read.
 import file_details
+import io
 import sim
 import server/scenarios {
   becomes_true, read_file, remove_file, run_command, start_command, write_file,
 }
-import ./plan { Outcome }
-import ./scenes/helpers {
+import /src/plan { Outcome }
+import ./helpers {
   cargo_sheet, change_header, first_leg_taking, has_c, other_ports_sheet, overtaken, pipe_in,
   rearrange, replaced, said, saved_plan, session_replies, start_holding, start_suspended, text_of,
   with_earlier_folder, with_open_draft, with_sheets, with_two_drafts, with_voyage, write_change,
 }
-import ./scenes/runs { Steps, Told }
+import ./runs { Steps, Told }
 
-test "a session doesn't close the draft that has its number in a new voyage" with scenarios {
-  with_voyage(() => {
-    ann = start_holding()
-    remove_file("v/plan.json")
-    expect run_command("v init limits.csv cargo.csv").exit_code == 0
-    expect run_command("v draft remove-b --as ann") == said("Granted as draft 1.")
-    before = run_command("v status")
-
-    ann.type_text(each("commit\n", "drop\n", ""))
-    ann.close_input()
-    expect ann.wait_for_exit(1s) == 1
-    expect ann.stderr().ends_with(replaced)
-    expect run_command("v status") == before
-  })
-}
-
-test "a session doesn't take a new voyage's commit for its own" with scenarios {
-  with_voyage(() => {
-    ann = start_holding()
-    remove_file("v/plan.json")
-    expect run_command("v init limits.csv cargo.csv").exit_code == 0
-    expect run_command("v draft remove-b --as ann") == said("Granted as draft 1.")
-    expect run_command("v commit 1 --as ann") == said("Draft 1 is committed.")
-
-    ann.type_text("commit\n")
-    expect ann.wait_for_exit(1s) == 1
-    expect ann.stdout() == "Granted as draft 1.\n" and not has_c()
-  })
-}
+// --- Replaced while a request waits, or is being read
 
 test "a change never reaches a voyage that was started after it was asked for" with scenarios {
   asking = each("draft add-d --wait 1h", "hold add-d --wait 1h", "draft -")
@@ -121,6 +94,55 @@ test "new limits never reach a voyage that was started while they were being rea
   })
 }
 
+// --- Replaced during a session
+
+test "a session doesn't close the draft that has its number in a new voyage" with scenarios {
+  with_voyage(() => {
+    ann = start_holding()
+    remove_file("v/plan.json")
+    expect run_command("v init limits.csv cargo.csv").exit_code == 0
+    expect run_command("v draft remove-b --as ann") == said("Granted as draft 1.")
+    before = run_command("v status")
+
+    ann.type_text(each("commit\n", "drop\n", ""))
+    ann.close_input()
+    expect ann.wait_for_exit(1s) == 1
+    expect ann.stderr().ends_with(replaced)
+    expect run_command("v status") == before
+  })
+}
+
+test "a session doesn't take a new voyage's commit for its own" with scenarios {
+  with_voyage(() => {
+    ann = start_holding()
+    remove_file("v/plan.json")
+    expect run_command("v init limits.csv cargo.csv").exit_code == 0
+    expect run_command("v draft remove-b --as ann") == said("Granted as draft 1.")
+    expect run_command("v commit 1 --as ann") == said("Draft 1 is committed.")
+
+    ann.type_text("commit\n")
+    expect ann.wait_for_exit(1s) == 1
+    expect ann.stdout() == "Granted as draft 1.\n" and not has_c()
+  })
+}
+
+test "a session whose folder was missing ends if another voyage turns up there" with scenarios {
+  reply = each(session_replies)
+  with_voyage(() => {
+    ann = start_holding()
+    rearrange(() => io.rename("v", "old"))
+    ann.type_text("{reply}\n")
+    expect ann.wait_for_exit(1s) is none
+
+    expect run_command("v init limits.csv cargo.csv").exit_code == 0
+    expect run_command("v draft add-c --as ann") == said("Granted as draft 1.")
+    before = saved_plan()
+    ann.type_text("{reply}\n")
+    expect ann.wait_for_exit(1s) == 1 and saved_plan() == before
+    expect ann.stderr().ends_with(replaced)
+  })
+}
+
 type Replacement = started_again | restored_from_backup
 
 test "a session whose plan was replaced changes nothing, and reports no outcome" (
@@ -158,21 +180,7 @@ test "a session whose plan was replaced changes nothing, and reports no outcome"
   })
 }
 
-test "a commit that's suspended during its turn leaves a new voyage alone" with scenarios {
-  with_open_draft(() => {
-    ann = start_suspended("v commit 1 --as ann")
-    rearrange(() => io.rename("v", "old"))
-    for command in ["init limits.csv cargo.csv", "draft remove-b --as bob", "commit 1 --as bob"] {
-      expect run_command("v {command}").exit_code == 0
-    }
-
-    new_voyage = saved_plan()
-    ann.signal(:cont)
-    expect ann.wait_for_exit(1s) == 0
-    expect saved_plan() == new_voyage
-    expect run_command("old cargo").stdout == cargo_sheet + "C,Oslo,Cadiz,20,0,0\n"
-  })
-}
+// --- Replaced during a turn
 
 // Ways for the voyage in the folder `new` to take the name v. All but `deleted` leave v's in `old`.
 type Takeover = moved | deleted | relinked
@@ -214,6 +222,22 @@ const changing_commands: List<Text> = [
 ]
 
 const most_file_operations = 90
+
+test "a commit that's suspended during its turn leaves a new voyage alone" with scenarios {
+  with_open_draft(() => {
+    ann = start_suspended("v commit 1 --as ann")
+    rearrange(() => io.rename("v", "old"))
+    for command in ["init limits.csv cargo.csv", "draft remove-b --as bob", "commit 1 --as bob"] {
+      expect run_command("v {command}").exit_code == 0
+    }
+
+    new_voyage = saved_plan()
+    ann.signal(:cont)
+    expect ann.wait_for_exit(1s) == 0
+    expect saved_plan() == new_voyage
+    expect run_command("old cargo").stdout == cargo_sheet + "C,Oslo,Cadiz,20,0,0\n"
+  })
+}
 
 test "wherever a command is held up, it changes no voyage but the one that it read" with scenarios {
   (command, takeover) = (each(changing_commands), each(Takeover.all))
@@ -266,22 +290,5 @@ test "a command saves nothing over a plan that was put in its folder during its 
     ann.signal(:cont)
     expect ann.wait_for_exit(1s) == 1 and ann.stdout() == ""
     expect read_file("v/plan.json") == plan
-  })
-}
-
-test "a session whose folder was missing ends if another voyage turns up there" with scenarios {
-  reply = each(session_replies)
-  with_voyage(() => {
-    ann = start_holding()
-    rearrange(() => io.rename("v", "old"))
-    ann.type_text("{reply}\n")
-    expect ann.wait_for_exit(1s) is none
-
-    expect run_command("v init limits.csv cargo.csv").exit_code == 0
-    expect run_command("v draft add-c --as ann") == said("Granted as draft 1.")
-    before = saved_plan()
-    ann.type_text("{reply}\n")
-    expect ann.wait_for_exit(1s) == 1 and saved_plan() == before
-    expect ann.stderr().ends_with(replaced)
   })
 }
