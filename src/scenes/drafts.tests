@@ -1,7 +1,8 @@
 // Asking for a draft, waiting for one, and closing it.
 import server/scenarios { run_command, start_command }
 import ./helpers {
-  cargo_sheet, said, shown, stopped, wait_for_ann, with_open_draft, with_voyage, write_change,
+  cargo_sheet, said, shown, stopped, wait_for_ann, with_open_draft, with_three_legs, with_voyage,
+  write_change,
 }
 
 // --- Grants and refusals
@@ -67,6 +68,21 @@ test "a wait names the drafts that matter, and no others" with scenarios {
       == said("Wait for draft 3.\n  draft 3 (ann) also has B", exit_code: 4)
     expect run_command("v drop 1 --as ann") == said("Draft 1 is dropped.")
     expect run_command("v draft add-d --as bob") == said("Granted as draft 4.")
+  })
+}
+
+test "one wait may name a draft for a container, and another for a total" with scenarios {
+  with_three_legs(() => {
+    write_change("wool.csv", "remove,PAPER1,,,,,\nadd,WOOL1,Le Havre,Genoa,10,0,0")
+    expect run_command("v draft wool.csv --as cat") == said(
+      """
+        Wait for drafts 1, 2.
+          the weight from Le Havre to Cadiz would be 60.25 to 85.25 t, and has to be 0 to 80 t
+          draft 1 (ann) also has PAPER1
+          draft 2 (bob) would change the weight from Le Havre to Cadiz by +25 t
+        """,
+      exit_code: 4,
+    )
   })
 }
 

@@ -95,6 +95,38 @@ pub fn with_example_voyage(scene: fn()) {
   })
 }
 
+// The first cargo is as a spreadsheet saves it. Ann's draft 1 would remove PAPER1, and bob's draft
+// 2 would add FISH1.
+pub fn with_three_legs(scene: fn()) {
+  with_sheets(() => {
+    write_limits(
+      "limits.csv",
+      """
+        Oslo,Le Havre,0,100,-500,500,-50,50
+        Le Havre,Cadiz,0,80,-500,500,-50,50
+        Cadiz,Genoa,0,60,-500,500,-50,50
+        """,
+    )
+
+    write_file(
+      "cargo.csv",
+      "\u{feff}Container, From,To,Weight,Forward,Starboard,Shipper\r\n"
+        + "STEEL1,Le Havre,Cadiz,30.250,4,-1,\r\n"
+        + ",,,,,,\r\n"
+        + " PAPER1 ,Oslo,Le Havre,40,-5,1,mill\r\n"
+        + "\"BOX, 7\",Oslo,Genoa,20,1.50,0,\r\n",
+    )
+
+    expect run_command("v init limits.csv cargo.csv")
+      == said("Started a voyage of 3 legs, with 3 containers.")
+    expect run_command("v draft - --as ann", input: "action,container\nremove,PAPER1\n")
+      == said("Granted as draft 1.")
+    write_change("fish.csv", "add,FISH1,Oslo,Cadiz,25,0,0")
+    expect run_command("v draft fish.csv --as bob") == said("Granted as draft 2.")
+    scene()
+  })
+}
+
 // A build that couldn't amend drafts saved this, on one line.
 const plan_before_amendments = """
   \{"voyage":4511455616301839,"ports":["Oslo","Brest","Cadiz"],
@@ -151,6 +183,7 @@ pub fn start_holding() -> HostProcess {
   ann
 }
 
+// Each of these changes the plan, if it's typed at the session that `start_holding` starts.
 pub const session_replies: List<Text> = ["commit", "drop", "amend add-d"]
 
 // Starts a command, and suspends it as Ctrl-Z would while it reads the plan.

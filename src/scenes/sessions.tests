@@ -5,7 +5,7 @@ import server/scenarios {
 }
 import ./helpers {
   cargo_sheet, has_c, overtaken, rearrange, said, saved_plan, session_replies, shown, start_holding,
-  stopped, wait_for_ann, with_amended_draft, with_voyage, write_change,
+  stopped, wait_for_ann, with_amended_draft, with_three_legs, with_voyage, write_change,
 }
 
 // --- Ending
@@ -44,6 +44,36 @@ test "a session whose input ends drops its draft" with scenarios {
       stdout: "Granted as draft 1.\nDraft 1 is dropped.\n",
       stderr: "Type commit, drop or amend FILE.\nmargins: the input ended without a decision\n",
     }
+  })
+}
+
+test "a session that's refused ends at once, and changes nothing" with scenarios {
+  with_three_legs(() => {
+    before = saved_plan()
+    write_change("wrong.csv", "add,STEEL1,Cadiz,Genoa,10,0,-5.01\nremove,GONE1,,,,,")
+    expect run_command("v hold wrong.csv --as cat", input: "commit\n") == said(
+      """
+        Refused.
+          GONE1 isn't aboard
+          STEEL1 is already aboard
+          the list from Cadiz to Genoa would be -50.1 t·m, and has to be -50 to 50 t·m
+        """,
+      exit_code: 3,
+    )
+
+    expect saved_plan() == before
+  })
+}
+
+test "an unknown reply is no decision, so the draft is dropped when the input ends" with scenarios {
+  with_three_legs(() => {
+    cargo = run_command("v cargo")
+    write_change("salt.csv", "add,SALT1,Cadiz,Genoa,40,0,0")
+    session = run_command("v hold salt.csv --as cat", input: "perhaps\n")
+    expect session.exit_code == 1 and session.stderr.contains("decision")
+    expect session.stdout == "Granted as draft 3.\nDraft 3 is dropped.\n"
+    expect run_command("v drop 3 --as cat") == said("Draft 3 is dropped.")
+    expect run_command("v cargo") == cargo
   })
 }
 

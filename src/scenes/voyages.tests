@@ -6,7 +6,7 @@ import /src/book
 import ./helpers {
   cargo_sheet, example_cargo, first_leg_taking, has_c, rearrange, revise_to, revised, said,
   saved_plan, start_holding, stopped, with_amended_draft, with_earlier_folder, with_open_draft,
-  with_sheets, with_voyage, write_change,
+  with_sheets, with_three_legs, with_voyage, write_change,
 }
 
 // --- Starting
@@ -24,6 +24,17 @@ test "a new voyage shows its cargo and its margins" with scenarios {
       Brest to Cadiz  list (t·m)          0            0    -50 to 50    -50 to +50
 
       No drafts are open.
+      """)
+  })
+}
+
+test "cargo prints a spreadsheet's containers plainly, and counts no open draft" with scenarios {
+  with_three_legs(() => {
+    expect run_command("v cargo") == said("""
+      container,from,to,weight,forward,starboard
+      "BOX, 7",Oslo,Genoa,20,1.5,0
+      PAPER1,Oslo,Le Havre,40,-5,1
+      STEEL1,Le Havre,Cadiz,30.25,4,-1
       """)
   })
 }
