@@ -8,15 +8,15 @@ pub data Change { removes: Set<Name> = Set(), adds: List<Container> = [] }
 // What a total could be if the change were committed, over every mix of the open drafts.
 pub data Forecast { limit: Limit, range: Range }
 
-// A reason for a refusal, which holds whatever becomes of the open drafts.
+// A reason for a refusal, which stands whatever becomes of the open drafts.
 pub type Obstacle = not_aboard(Name) | already_aboard(Name) | outside_limit(Forecast)
 
 // An open draft that makes a change uncertain.
 pub data Blocker {
   number: Int,
   planner: Name,
-  holds: List<Name>,             // The change's containers that this draft has too.
-  shifts: List<(Limit, Total)>,  // How far its commit would move each total that's in doubt.
+  in_common: List<Name>,         // The change's containers that this draft has too.
+  shifts: List<(Limit, Total)>,  // How far its commit would shift each total that's in doubt.
 }
 
 pub type Answer =
@@ -36,17 +36,17 @@ fn Draft.without_ids(self, ids: Set<Name>) -> Draft {
   Draft { ..self, removes: without_ids(@removes, ids), adds: without_ids(@adds, ids) }
 }
 
-fn Draft.holds_any(self, ids: Set<Name>) -> Bool {
+fn Draft.has_any(self, ids: Set<Name>) -> Bool {
   @removes.any(container => ids.has(container.id)) or @adds.any(container => ids.has(container.id))
 }
 
-fn Draft.held_among(self, ids: Set<Name>) -> List<Name> {
-  claim result.is_empty() == not @holds_any(ids)
+fn Draft.ids_among(self, ids: Set<Name>) -> List<Name> {
+  claim result.is_empty() == not @has_any(ids)
 
-  held = ids_of(@removes + @adds)
-  prove every container in @removes + @adds { held.has(container.id) }
-  prove every container in @removes + @adds { held.keys().has(container.id) }
-  held.keys().filter(id => ids.has(id))
+  own = ids_of(@removes + @adds)
+  prove every container in @removes + @adds { own.has(container.id) }
+  prove every container in @removes + @adds { own.keys().has(container.id) }
+  own.keys().filter(id => ids.has(id))
 }
 
 fn Range.misses(self, limit: Limit) -> Bool { @high < limit.min.units or @low > limit.max.units }
@@ -117,7 +117,7 @@ fn Plan.misfits(self, change: Change) -> List<Forecast> {
     .filter(forecast => not forecast.range.fits(forecast.limit))
 }
 
-// Returns the drafts that have one of the change's containers, or move a total that's in doubt.
+// Returns the drafts that have one of the change's containers, or shift a total that's in doubt.
 fn Plan.blockers(self, change: Change, doubts: [Forecast]) -> List<Blocker> {
   claim result.map(blocker => blocker.number)
     == @drafts.filter(draft => blocks(draft, change, doubts)).map(draft => draft.number)
@@ -129,22 +129,24 @@ fn Plan.blockers(self, change: Change, doubts: [Forecast]) -> List<Blocker> {
       == @drafts[..at].filter(done => blocks(done, change, doubts)).map(done => done.number)
 
     rest = draft.without_ids(change.removes)
-    holds = draft.held_among(named)
+    in_common = draft.ids_among(named)
     shifts = doubts
       .map(doubt => (doubt.limit, total(rest.adds, doubt.limit) - total(rest.removes, doubt.limit)))
       .filter(((_, shift)) => shift != 0)
-    prove draft.holds_any(named) == shares_container(draft, change)
-    prove holds.is_empty() == not shares_container(draft, change)
-    prove shifts.is_empty() == every doubt in doubts { not moves(draft, change, doubt.limit) }
-    if holds.is_empty() and shifts.is_empty() { continue }
-    blockers.push(Blocker { number: draft.number, planner: draft.planner, holds, shifts })
+    prove draft.has_any(named) == shares_container(draft, change)
+    prove in_common.is_empty() == not shares_container(draft, change)
+    prove shifts.is_empty()
+      == every doubt in doubts { not shifts_total(draft, change, doubt.limit) }
+    if in_common.is_empty() and shifts.is_empty() { continue }
+    blockers.push(Blocker { number: draft.number, planner: draft.planner, in_common, shifts })
   }
 
   blockers
 }
 
 spec fn blocks(draft: Draft, change: Change, doubts: [Forecast]) -> Bool {
-  shares_container(draft, change) or any doubt in doubts { moves(draft, change, doubt.limit) }
+  shares_container(draft, change)
+    or any doubt in doubts { shifts_total(draft, change, doubt.limit) }
 }
 
 pub fn Plan.answer_to(self, change: Change) -> Answer {
@@ -166,7 +168,7 @@ pub fn Plan.answer_to(self, change: Change) -> Answer {
   if not obstacles.is_empty() { return :refused(obstacles) }
 
   named = change.removes.union(ids_of(change.adds))
-  if not misfits.is_empty() or @drafts.any(draft => draft.holds_any(named)) {
+  if not misfits.is_empty() or @drafts.any(draft => draft.has_any(named)) {
     prove every draft in @drafts {
       blocks(draft, change, misfits) == is_awaited(self, draft, change)
     }

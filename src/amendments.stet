@@ -21,11 +21,11 @@ pub spec fn Plan.answer_to_amendment(self, at: Int, change: Change) -> Answer {
   if answer is :granted(_) { :granted(@drafts[at].number) } else { answer }
 }
 
-// Says whether `after` is the next revision of the same draft, and makes just this change.
+// Says whether `after` is the same draft, amended once more to make just this change.
 pub spec fn is_amended(before: Draft, after: Draft, settled: [Container], change: Change) -> Bool {
   after.number == before.number
     and after.planner == before.planner
-    and (after.revision else 0) == (before.revision else 0) + 1
+    and (after.times_amended else 0) == (before.times_amended else 0) + 1
     and after.removes
       == (settled + before.removes).filter(container => change.removes.has(container.id))
     and after.adds == change.adds
@@ -65,6 +65,6 @@ pub fn Plan.amend(edit self, at: Int, change: Change) -> Answer {
 
   Draft { removes, adds, .. } = trial.drafts[trial.drafts.size - 1]
   @settled = trial.settled
-  @drafts[at] = Draft { ..draft, removes, adds, revision: (draft.revision else 0) + 1 }
+  @drafts[at] = Draft { ..draft, removes, adds, times_amended: (draft.times_amended else 0) + 1 }
   :granted(draft.number)
 }

@@ -322,7 +322,8 @@ pub fn Book.amend(edit self, draft: Draft, change: Change, seen: Book) -> Answer
   // Once an amendment is granted, none that began earlier can succeed, whatever its change.
   claim if succeeds and result is :granted(_) {
     every earlier: Draft {
-      if earlier.number == draft.number and (earlier.revision else 0) <= (draft.revision else 0) {
+      if earlier.number == draft.number
+          and (earlier.times_amended else 0) <= (draft.times_amended else 0) {
         not @plan.drafts.has(earlier)
       }
     }

@@ -50,3 +50,10 @@ test "a draft that was never amended is saved as earlier builds saved it" {
     + `"planner":"ann","removes":[],"adds":[]}],"granted":1,"holds":[],"closed":[]}`
   expect encode(decode(saved)) == saved
 }
+
+test "a draft's amendments are counted under the key that earlier builds gave them" {
+  saved = `{"voyage":7,"ports":["Oslo","Brest"],"limits":[],"settled":[],"drafts":[{"number":1,`
+    + `"planner":"ann","removes":[],"adds":[],"revision":2}],"granted":1,"holds":[],"closed":[]}`
+  expect decode(saved).open_draft(1).times_amended == 2
+  expect encode(decode(saved)) == saved
+}

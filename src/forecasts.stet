@@ -64,13 +64,13 @@ spec fn is_certain(plan: Plan, change: Change) -> Bool {
 }
 
 // Says whether this total, once the change is made, depends on what becomes of the draft.
-spec fn moves(draft: Draft, change: Change, limit: Limit) -> Bool {
+spec fn shifts_total(draft: Draft, change: Change, limit: Limit) -> Bool {
   load_of(others(draft.adds, change.removes), limit)
     != load_of(others(draft.removes, change.removes), limit)
 }
 
 spec fn is_awaited(plan: Plan, draft: Draft, change: Change) -> Bool {
   shares_container(draft, change) or any limit in plan.limits {
-    not always_fits(plan, change, limit) and moves(draft, change, limit)
+    not always_fits(plan, change, limit) and shifts_total(draft, change, limit)
   }
 }

@@ -68,12 +68,12 @@ fn check_for_repeats(settled: [Container], drafts: [Draft]) {
         <= most_copies(settled, drafts, id)
     }
 
-    held = distinct_ids(draft.removes).union(distinct_ids(draft.adds))
-    if held.keys().first_where(id => seen.has(id)) is some(id) {
+    ids = distinct_ids(draft.removes).union(distinct_ids(draft.adds))
+    if ids.keys().first_where(id => seen.has(id)) is some(id) {
       prove most_copies(settled, drafts, id) > 1
       fail Unsound.repeated(id)
     }
 
-    seen.add_all(held)
+    seen.add_all(ids)
   }
 }

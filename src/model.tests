@@ -75,15 +75,15 @@ fn Model.is_hopeless(self, change: Change) -> Bool {
   })
 }
 
-// Returns the drafts that share a container with the change, or move a total that might not fit.
+// Returns the drafts that share a container with the change, or shift a total that might not fit.
 fn Model.awaited(self, change: Change) -> List<Int> {
   results = @mixes().map(aboard => changed(aboard, change))
   in_doubt = @gauges.filter(gauge => results.any(aboard => not allows(gauge, aboard)))
   var numbers = List<Int>()
   for at, draft in @open {
     shares = ids.any(id => names(change, id) and names(draft.change, id))
-    moves = in_doubt.any(gauge => weigh(results[0], gauge) != weigh(results[1 << at], gauge))
-    if shares or moves { numbers.push(draft.number) }
+    shifts = in_doubt.any(gauge => weigh(results[0], gauge) != weigh(results[1 << at], gauge))
+    if shares or shifts { numbers.push(draft.number) }
   }
 
   numbers
@@ -224,7 +224,7 @@ fn check_amendment(edit plan: Plan, edit model: Model, edit rng: random.Rng) {
   }
 }
 
-// A few limits move, often to just where some mix would leave a total, or to just short of it.
+// A few limits change, often to just where some mix would leave a total, or to just short of it.
 fn check_revision(edit plan: Plan, edit model: Model, edit rng: random.Rng) {
   mixes = model.mixes()
   var gauges = random_gauges(edit rng)

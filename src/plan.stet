@@ -12,12 +12,12 @@ pub data Draft {
   removes: List<Container>,
   adds: List<Container>,
 
-  // This counts its amendments, so that even one which changes nothing else can be noticed. It's
-  // none until the first, because earlier builds reject a plan that has it.
-  revision: Size? = none,
+  // This lets even an amendment that changes nothing else be noticed. It's none until the first,
+  // because earlier builds reject a plan that has it.
+  times_amended: Size? = none,
 }
 
-pub Draft is Json
+pub Draft is Json { times_amended as "revision" }
 
 pub type Outcome = committed | dropped
 

@@ -121,7 +121,7 @@ test "an amendment may use its draft's room and containers, and keeps its place"
   var plan = busy_plan()
   expect plan.amend(0, Change { ..removing("B"), adds: [crate("C", 35)] }) == :granted(1)
   expect plan.drafts == [
-    Draft { ..busy_plan().drafts[0], adds: [crate("C", 35)], revision: 1 },
+    Draft { ..busy_plan().drafts[0], adds: [crate("C", 35)], times_amended: 1 },
     busy_plan().drafts[1],
   ]
 

@@ -95,7 +95,7 @@ fn obstacle_text(obstacle: Obstacle, ports: [Name]) -> Text {
 
 fn blocker_lines(blocker: Blocker, ports: [Name]) -> List<Text> {
   draft = "draft {blocker.number} ({blocker.planner})"
-  blocker.holds.map(id => "{draft} also has {id}") + blocker.shifts.map(((limit, shift)) => {
+  blocker.in_common.map(id => "{draft} also has {id}") + blocker.shifts.map(((limit, shift)) => {
     "{draft} would change {total_name(limit, ports)} by {signed(shift)} {limit.measure.unit}"
   })
 }

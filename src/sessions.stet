@@ -32,7 +32,7 @@ pub fn begin(take folder: io.Folder) -> Session {
 // A session whose locks can't be tested counts as running. Dropping its draft could lend out room
 // that's in use, and failing would keep everyone else's drafts from committing.
 //
-// A handle doesn't see its own locks, so `folder` mustn't be the one that a session holds.
+// A handle doesn't see its own locks, so `folder` mustn't be the one that a session has locked.
 pub fn is_running(folder: io.Folder, id: SessionId) -> Bool {
   if Disk.is_locked(folder.handle, id, 1) is not :unlocked { return true }
   lock_file = folder.open(lock_name) catch e { return e.reason is not :missing }

@@ -49,14 +49,14 @@ proof fn settling_narrows_a_forecast(
   prove rests(after.drafts, change) == rests(before.drafts, change).without(at)
 }
 
-// A total that no draft moves has one value, which either fits or misses.
+// A total that no draft shifts has one value, which either fits or misses.
 proof fn an_uncertain_change_awaits_a_draft(plan: Plan, change: Change) {
   require not is_hopeless(plan, change), not is_certain(plan, change)
 
   claim any draft in plan.drafts { is_awaited(plan, draft, change) }
 
   prove every limit in plan.limits {
-    if every draft in plan.drafts { not moves(draft, change, limit) } {
+    if every draft in plan.drafts { not shifts_total(draft, change, limit) } {
       lowest_after(plan, change, limit) == highest_after(plan, change, limit)
     }
   }

@@ -37,12 +37,12 @@ suspend_in_turn() {
 }
 
 trap 'kill -KILL "$ann" 2> /dev/null || true' EXIT
-for takeover in moved deleted relinked; do
+for takeover in renamed deleted relinked; do
   for command in 'commit 1' 'drop 1' 'draft b.csv' 'amend 1 b.csv' 'limits roomy.csv'; do
     rm -f ann.out
     suspend_in_turn $command
     case $takeover in
-      moved) mv v old ;;
+      renamed) mv v old ;;
       deleted) rm -r v ;;
       relinked) mkdir new && ln -sfn new v ;;
     esac

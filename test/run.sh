@@ -87,7 +87,7 @@ echo commit >&3
 wait "$ann"
 expect 0 'X,Oslo,Brest,2,0,0' cargo
 
-# A waiting session isn't granted a draft in a copy of its folder, where it holds no lock.
+# A waiting session isn't granted a draft in a copy of its folder, where it has no lock.
 exec 3>&-
 printf 'action,container\nremove,X\n' > no-x.csv
 expect 0 'Granted as draft 18.' draft no-x.csv --as ann

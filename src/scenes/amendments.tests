@@ -170,7 +170,7 @@ test "two amendments wait for each other until their time is up" with scenarios 
 
 // --- An older amendment never overwrites a newer one
 
-test "an older amendment never overwrites a newer one, wherever it was held up" with scenarios {
+test "an older amendment never overwrites a newer one, wherever it was paused" with scenarios {
   with_two_drafts(() => {
     if each(false, true) {
       expect run_command("v amend 1 add-c --as ann").exit_code == 0

@@ -70,7 +70,7 @@ test "a move is granted only if no other figures were committed after its comman
     var aboard = restow(none, Restowal { stowage: at_first, outcome: :committed })
     write_change("slow", "remove,M,,,,," + if is_move { "\nadd,M,Oslo,Brest,2,1,1" } else { "" })
 
-    // The command reads the plan, and is then held up at its change.
+    // The command reads the plan, and is then paused at its change.
     scenarios.set_disk_fault(:stalled("slow"))
     ann = if asker is :session { session } else { start_command("v {asker.arguments} --as ann") }
     if asker is :session { ann.type_text("amend slow\n") }

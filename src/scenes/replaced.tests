@@ -183,11 +183,11 @@ test "a session whose plan was replaced changes nothing, and reports no outcome"
 // --- Replaced during a turn
 
 // Ways for the voyage in the folder `new` to take the name v. All but `deleted` leave v's in `old`.
-type Takeover = moved | deleted | relinked
+type Takeover = renamed | deleted | relinked
 
 fn take_over(takeover: Takeover) {
   rearrange(() => match takeover {
-    :moved => {
+    :renamed => {
       io.rename("v", "old")
       io.rename("new", "v")
     }
@@ -239,7 +239,7 @@ test "a commit that's suspended during its turn leaves a new voyage alone" with 
   })
 }
 
-test "wherever a command is held up, it changes no voyage but the one that it read" with scenarios {
+test "wherever a command is paused, it changes no voyage but the one that it read" with scenarios {
   (command, takeover) = (each(changing_commands), each(Takeover.all))
   operation = each(1..=most_file_operations)
   with_open_draft(() => {

@@ -85,7 +85,7 @@ test "limits reports a bad file as init does, or a missing voyage, and changes n
   })
 }
 
-test "limits that are slow to come hold up nobody, and meet the plan as it then is" with scenarios {
+test "limits that are slow to come delay nobody, and meet the plan as it then is" with scenarios {
   (max, exit_code) = each((89, 3), (90, 0))
   with_voyage(() => {
     slow = start_command("v limits -")
@@ -147,7 +147,7 @@ test "a session carries on through a revision, and amends under the new limits" 
   })
 }
 
-test "a session's draft holds up a revision only while the session runs" with scenarios {
+test "a session's draft blocks a revision only while the session runs" with scenarios {
   with_voyage(() => {
     ann = start_holding()
     expect revise_to(0, 70).exit_code == 3

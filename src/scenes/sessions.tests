@@ -118,7 +118,7 @@ test "a session keeps its room if its lock file is deleted or replaced" with sce
   })
 }
 
-test "a session that can't be checked keeps its room, and holds up nobody's commit" with scenarios {
+test "a session that can't be checked keeps its room, and blocks nobody's commit" with scenarios {
   with_voyage(() => {
     ann = start_holding()
     expect run_command("v draft remove-b --as bob") == said("Granted as draft 2.")

@@ -8,14 +8,14 @@ import ./helpers {
 }
 
 // Each of these runs beside another command, in the voyage that `with_open_draft` starts.
-table Move | arguments: Str {
-  commit   | "v commit 1 --as ann"
-  drop     | "v drop 1 --as ann"
-  add_d    | "v draft add-d --as bob"
-  add_e    | "v draft add-e --as cy"
-  add_f    | "v draft add-f --as di"
-  remove_b | "v draft remove-b --as ed"
-  status   | "v status"
+table Rival | arguments: Str {
+  commit    | "v commit 1 --as ann"
+  drop      | "v drop 1 --as ann"
+  add_d     | "v draft add-d --as bob"
+  add_e     | "v draft add-e --as cy"
+  add_f     | "v draft add-f --as di"
+  remove_b  | "v draft remove-b --as ed"
+  status    | "v status"
 }
 
 // --- Commands at once
@@ -27,20 +27,21 @@ test "of two voyages that start at once in a folder, one wins" with scenarios {
 }
 
 test "two planners at once act as if one went after the other" with scenarios {
-  (first, second) = (each(Move.all), each(Move.all))
+  (first, second) = (each(Rival.all), each(Rival.all))
   with_open_draft(() => check_concurrent(first.arguments, second.arguments, reads: ["v status"]))
 }
 
 test "an amendment and another command at once act as if one went after the other" with scenarios {
-  (amendment, other) = ("v amend 1 add-d --as ann", each(Move.all).arguments)
+  (amendment, other) = ("v amend 1 add-d --as ann", each(Rival.all).arguments)
   (first, second) = if each(false, true) { (amendment, other) } else { (other, amendment) }
   with_open_draft(() => check_concurrent(first, second, reads: ["v status"]))
 }
 
 test "a revision and another command at once act as if one went after the other" with scenarios {
   revision = "v limits tight"
-  other =
-    each(Move.all.map(move => copy move.arguments) + ["v amend 1 add-d --as ann", "v limits roomy"])
+  other = each(
+    Rival.all.map(rival => copy rival.arguments) + ["v amend 1 add-d --as ann", "v limits roomy"]
+  )
 
   (first, second) = if each(false, true) { (revision, other) } else { (other, revision) }
   with_open_draft(() => {
@@ -58,8 +59,8 @@ test "a voyage is started whole or not at all" with scenarios {
 }
 
 test "whatever fails, a grant, a commit or a drop is made whole or not at all" with scenarios {
-  move: Move = each(:commit, :drop, :add_e)
-  with_open_draft(() => check_all_or_nothing(move.arguments, reads: ["v status", "v cargo"]))
+  rival: Rival = each(:commit, :drop, :add_e)
+  with_open_draft(() => check_all_or_nothing(rival.arguments, reads: ["v status", "v cargo"]))
 }
 
 test "whatever fails, an amendment is made whole or not at all" with scenarios {
@@ -78,14 +79,14 @@ test "whatever fails, a revision is made whole or not at all" with scenarios {
 
 // --- Commands that only look
 
-test "a suspended status holds up nobody's commit" with scenarios {
+test "a suspended status delays nobody's commit" with scenarios {
   with_open_draft(() => {
     _ = start_suspended("v status")
     expect start_command("v commit 1 --as ann").wait_for_exit(1m) == 0
   })
 }
 
-test "a command that only looks holds up nobody, and sees a plan that there really was"
+test "a command that only looks delays nobody, and sees a plan that there really was"
     with scenarios {
   look = each("v status", "v cargo", "v show 1")
   with_voyage(() => {
