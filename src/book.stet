@@ -1,4 +1,6 @@
 // All that's known about one voyage: its ports, its plan, and what became of its earlier drafts.
+part moves
+
 import json { Json }
 import ./cargo { Container, Limit, Name }
 import ./plan { Answer, Change, Draft, Forecast, Outcome, Plan, is_amended, times_aboard }
@@ -137,105 +139,6 @@ fn check_closed(plan: Plan, closed: [Closed]) {
   }
 }
 
-// Says whether this container was aboard in `seen` with just these figures, and has stayed so.
-spec fn Book.is_as_seen(self, container: Container, seen: Book) -> Bool {
-  seen.plan.aboard().has(container)
-    and @superseded_by.get(container.id) == seen.superseded_by.get(container.id)
-}
-
-spec fn moves(change: Change, id: Name) -> Bool {
-  change.removes.has(id) and any added in change.adds { added.id == id }
-}
-
-pub spec fn Book.has_outdated_move(self, change: Change, seen: Book) -> Bool {
-  any container in @plan.aboard() {
-    moves(change, container.id) and not @is_as_seen(container, seen)
-  }
-}
-
-spec fn replaces_only_what_was_seen(draft: Draft, seen: Book) -> Bool {
-  every removed in draft.removes {
-    if draft.adds.any(added => added.id == removed.id) { times_aboard(seen.plan, removed) > 0 }
-  }
-}
-
-// A move repeats the figures that its planner saw, so it would undo any that were committed since.
-// `seen` is the book as the command first read it.
-fn Book.check_moves(self, change: Change, seen: Book) {
-  claim fails == @has_outdated_move(change, seen)
-  claim every container: Container {
-    if succeeds and times_aboard(@plan, container) > 0 and moves(change, container.id) {
-      times_aboard(seen.plan, container) > 0
-    }
-  }
-
-  moved = change.removes.intersection(Set.of(change.adds.map(container => container.id)))
-  if moved.is_empty() { return }
-
-  known = Set.of(seen.plan.aboard().filter(container => moved.has(container.id)))
-  outdated = @plan.aboard().filter(container => {
-    moved.has(container.id)
-      and (not known.has(container)
-        or @superseded_by.get(container.id) != seen.superseded_by.get(container.id))
-  })
-
-  if not outdated.is_empty() {
-    fail DraftError.outdated(outdated.map(container => container.id))
-  }
-}
-
-pub fn Book.propose(
-  edit self,
-  planner: Name,
-  change: Change,
-  seen: Book,
-  session: SessionId?,
-) -> Answer {
-  require are_on_route(change.adds, @ports)
-
-  claim fails == (old self).has_outdated_move(change, seen)
-  claim if succeeds { result == (old @plan).answer_to(change) }
-  claim if fails or result is not :granted(_) { self == old self }
-  claim @voyage == old @voyage and @ports == old @ports
-  claim @plan.limits == old @plan.limits and @closed == old @closed
-  claim identical(@superseded_by, old @superseded_by)
-  claim every container: Container {
-    times_aboard(@plan, container) == times_aboard(old @plan, container)
-  }
-
-  // A granted draft replaces no figures but those that its command first read.
-  claim if succeeds and result is :granted(_) {
-    replaces_only_what_was_seen(@plan.drafts[@plan.drafts.size - 1], seen)
-  }
-
-  // A grant adds the draft that was asked for, and ties it to the session if there's one.
-  claim if succeeds and result is :granted(number) {
-    @plan.drafts
-        == old @plan.drafts + [
-          Draft {
-            number,
-            planner,
-            removes: (old @plan.settled).filter(container => change.removes.has(container.id)),
-            adds: change.adds,
-          },
-        ]
-      and @holds
-        == if session is some(id) {
-          old @holds + [Hold { number, planner, session: id }]
-        } else {
-          old @holds
-        }
-  }
-
-  @check_moves(change, seen)
-  answer = @plan.propose(planner, change)
-  if answer is :granted(number) and session is some(id) {
-    @holds.push(Hold { number, planner, session: id })
-  }
-
-  answer
-}
-
 // Returns the session that holds this draft, or that held it until it was closed.
 pub fn Book.session_of(self, number: Int) -> SessionId? {
   claim every id: SessionId {
@@ -290,6 +193,58 @@ fn Book.position_of(self, number: Int) -> Int {
 }
 
 pub fn Book.open_draft(self, number: Int) -> Draft { @plan.drafts[@position_of(number)] }
+
+pub fn Book.propose(
+  edit self,
+  planner: Name,
+  change: Change,
+  seen: Book,
+  session: SessionId?,
+) -> Answer {
+  require are_on_route(change.adds, @ports)
+
+  claim fails == (old self).has_outdated_move(change, seen)
+  claim if succeeds { result == (old @plan).answer_to(change) }
+  claim if fails or result is not :granted(_) { self == old self }
+  claim @voyage == old @voyage and @ports == old @ports
+  claim @plan.limits == old @plan.limits and @closed == old @closed
+  claim identical(@superseded_by, old @superseded_by)
+  claim every container: Container {
+    times_aboard(@plan, container) == times_aboard(old @plan, container)
+  }
+
+  // A granted draft replaces no figures but those that its command first read.
+  claim if succeeds and result is :granted(_) {
+    replaces_only_what_was_seen(@plan.drafts[@plan.drafts.size - 1], seen)
+  }
+
+  // A grant adds the draft that was asked for, and ties it to the session if there's one.
+  claim if succeeds and result is :granted(number) {
+    @plan.drafts
+        == old @plan.drafts + [
+          Draft {
+            number,
+            planner,
+            removes: (old @plan.settled).filter(container => change.removes.has(container.id)),
+            adds: change.adds,
+          },
+        ]
+      and @holds
+        == if session is some(id) {
+          old @holds + [Hold { number, planner, session: id }]
+        } else {
+          old @holds
+        }
+  }
+
+  @check_moves(change, seen)
+  answer = @plan.propose(planner, change)
+  if answer is :granted(number) and session is some(id) {
+    @holds.push(Hold { number, planner, session: id })
+  }
+
+  answer
+}
 
 // Takes the draft as it was when the amendment began, and fails unless it's still just the same.
 pub fn Book.amend(edit self, draft: Draft, change: Change, seen: Book) -> Answer {
@@ -351,23 +306,6 @@ pub fn Book.revise(edit self, limits: [Limit]) -> List<Forecast> {
   }
 
   @plan.revise(limits)
-}
-
-// Says whether this draft would take the container off, or give it other figures.
-spec fn supersedes(draft: Draft, id: Name) -> Bool {
-  any removed in draft.removes { removed.id == id and not draft.adds.has(removed) }
-}
-
-fn record_commit(edit superseded_by: Map<Name, Int>, draft: Draft) {
-  claim every id: Name {
-    superseded_by.get(id)
-      == if supersedes(draft, id) { some(draft.number) } else { (old superseded_by).get(id) }
-  }
-
-  kept = Set.of(draft.adds)
-  for removed in draft.removes {
-    if not kept.has(removed) { superseded_by[removed.id] = draft.number }
-  }
 }
 
 // Asking again for the same outcome succeeds, so a planner who missed the answer can just retry.
