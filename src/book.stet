@@ -181,15 +181,18 @@ pub fn DraftError.message(self) -> Text {
   }
 }
 
+// Returns what became of a draft that isn't open, and fails if there never was one.
+fn Book.closed_draft(self, number: Int) -> Closed {
+  @closed.first_where(past => past.number == number) else fail DraftError.unknown(number)
+}
+
 fn Book.position_of(self, number: Int) -> Int {
   claim succeeds == @plan.drafts.any(draft => draft.number == number)
   claim if succeeds {
     0 <= result < @plan.drafts.size and @plan.drafts[result].number == number
   }
 
-  if @plan.drafts.find_where(draft => draft.number == number) is some(at) { return at }
-  past = @closed.first_where(past => past.number == number) else fail DraftError.unknown(number)
-  fail DraftError.already(number, past.outcome)
+  @plan.find_draft(number) else fail DraftError.already(number, @closed_draft(number).outcome)
 }
 
 pub fn Book.open_draft(self, number: Int) -> Draft { @plan.drafts[@position_of(number)] }
@@ -309,8 +312,18 @@ pub fn Book.revise(edit self, limits: [Limit]) -> List<Forecast> {
 }
 
 // Asking again for the same outcome succeeds, so a planner who missed the answer can just retry.
+fn Book.check_repeated_close(self, number: Int, planner: Name, outcome: Outcome) {
+  claim succeeds == @records(number, planner, outcome)
+
+  prove @closed.count(past => past.number == number) <= 1
+  past = @closed_draft(number)
+  if past.planner != planner { fail DraftError.belongs_to(number, past.planner) }
+  if past.outcome != outcome { fail DraftError.already(number, past.outcome) }
+}
+
 pub fn Book.close(edit self, number: Int, planner: Name, outcome: Outcome) {
   claim never panics
+  claim if fails { self == old self }
   claim if is_open(old @plan.drafts, number, planner) {
     succeeds
       and @plan.drafts == (old @plan.drafts).filter(draft => draft.number != number)
@@ -348,26 +361,18 @@ pub fn Book.close(edit self, number: Int, planner: Name, outcome: Outcome) {
     }
   }
 
-  prove @closed.count(past => past.number == number) <= 1
   prove if @plan.drafts.any(draft => draft.number == number) {
     @closed.count(past => past.number == number) == 0
   }
 
+  at = @plan.find_draft(number) else return @check_repeated_close(number, planner, outcome)
+  draft = @plan.drafts[at]
+  if draft.planner != planner { fail DraftError.belongs_to(number, draft.planner) }
+
+  // Nothing has changed so far, and nothing fails from here on.
   session = @session_of(number)
-  if outcome is :committed
-      and @plan.drafts.first_where(it => it.number == number and it.planner == planner)
-        is some(draft) {
-    record_commit(edit @superseded_by, draft)
-  }
-
-  @plan.settle(number, planner, outcome) catch e {
-    if e is :belongs_to(owner) { fail DraftError.belongs_to(number, owner) }
-    past = @closed.first_where(past => past.number == number) else fail DraftError.unknown(number)
-    if past.planner != planner { fail DraftError.belongs_to(number, past.planner) }
-    if past.outcome != outcome { fail DraftError.already(number, past.outcome) }
-    return
-  }
-
+  if outcome is :committed { record_commit(edit @superseded_by, draft) }
+  @plan.settle(at, outcome)
   @holds.retain(hold => hold.number != number)
   @closed.push(Closed { number, planner, outcome, session })
 }

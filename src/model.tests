@@ -183,9 +183,16 @@ fn check_answer(model: Model, change: Change, answer: Answer) {
   }
 }
 
+fn position_in(plan: Plan, number: Int) -> Int {
+  plan.drafts.find_where(draft => draft.number == number) else panic("it's still open")
+}
+
 // Returns the plan as it might be once the drafts that a wait named are settled.
 fn after_wait(take plan: Plan, blockers: [Blocker], edit rng: random.Rng) -> Plan {
-  for blocker in blockers { plan.settle(blocker.number, "ann", random_outcome(edit rng)) }
+  for blocker in blockers {
+    plan.settle(position_in(plan, blocker.number), random_outcome(edit rng))
+  }
+
   plan
 }
 
@@ -219,8 +226,7 @@ fn check_amendment(edit plan: Plan, edit model: Model, edit rng: random.Rng) {
     model.open[at].change = change
   } else if answer is :wait(_, blockers) {
     var later = after_wait(plan, blockers, edit rng)
-    place = later.drafts.find_where(draft => draft.number == number) else panic("it's still open")
-    expect later.amend(place, change) is not :wait(_, _)
+    expect later.amend(position_in(later, number), change) is not :wait(_, _)
   }
 }
 
@@ -253,7 +259,7 @@ test "the plan agrees with a model that tries every mix" (seed: u64) {
     if model.open.size == most_drafts or (not model.open.is_empty() and rng.below(5) == 0) {
       draft = model.open.remove(rng.below(model.open.size))
       outcome = random_outcome(edit rng)
-      plan.settle(draft.number, "ann", outcome)
+      plan.settle(position_in(plan, draft.number), outcome)
       if outcome is :committed { model.aboard = changed(model.aboard, draft.change) }
     } else if not model.open.is_empty() and rng.below(3) == 0 {
       check_amendment(edit plan, edit model, edit rng)

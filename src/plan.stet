@@ -140,31 +140,26 @@ pub spec fn times_aboard(plan: Plan, container: Container) -> Int {
   plan.settled.count_of(container) + plan.drafts.sum(draft => draft.removes.count_of(container))
 }
 
-pub type SettleError = not_open | belongs_to(Name)
+// Returns the position of the open draft that has this number.
+pub fn Plan.find_draft(self, number: Int) -> Int? {
+  @drafts.find_where(draft => draft.number == number)
+}
 
-pub fn Plan.settle(edit self, number: Int, planner: Str, outcome: Outcome) {
-  // Its planner can always settle an open draft. No limit is looked at again.
-  claim succeeds == (old @drafts).any(draft => draft.number == number and draft.planner == planner)
-  claim if fails { self == old self }
+// The draft at this position can always be settled, either way. No limit is looked at again.
+pub fn Plan.settle(edit self, at: Int, outcome: Outcome) {
+  require 0 <= at < @drafts.size
+
   claim never panics
   claim @limits == old @limits and @granted == old @granted
-  claim if succeeds and (old @drafts).find_where(draft => draft.number == number) is some(found) {
-    @drafts == (old @drafts).without(found)
-      and @settled == old @settled + (old @drafts)[found].leaves(outcome)
-  }
+  claim @drafts == (old @drafts).without(at)
+  claim @settled == old @settled + (old @drafts)[at].leaves(outcome)
 
   // A commit changes the cargo by just its draft's lists, and a drop doesn't change it.
-  claim every draft in old @drafts {
-    if succeeds and draft.number == number {
-      every container: Container {
-        times_aboard(self, container) - times_aboard(old self, container)
-          == if outcome is :committed { draft.gain(container) } else { 0 }
-      }
-    }
+  claim every container: Container {
+    times_aboard(self, container) - times_aboard(old self, container)
+      == if outcome is :committed { (old @drafts)[at].gain(container) } else { 0 }
   }
 
-  at = @drafts.find_where(draft => draft.number == number) else fail SettleError.not_open
-  if @drafts[at].planner != planner { fail SettleError.belongs_to(@drafts[at].planner) }
   draft = @drafts.remove(at)
   @settled.extend(draft.leaves(outcome))
 }

@@ -28,18 +28,11 @@ test "a range covers the best and the worst mix" {
 
 test "settling a draft narrows the range" {
   var plan = busy_plan()
-  plan.settle(1, "ann", :committed)
+  plan.settle(0, :committed)
   expect plan.range(weight_limit) == between(60, 85)
-  plan.settle(2, "bob", :dropped)
+  plan.settle(0, :dropped)
   expect plan.range(weight_limit) == between(60, 60)
   expect plan.aboard().map(container => container.id) == ["A", "C"]
-}
-
-test "only its planner settles a draft, and only once" {
-  var plan = busy_plan()
-  expect plan.settle(1, "bob", :dropped) fails SettleError.belongs_to("ann")
-  plan.settle(1, "ann", :dropped)
-  expect plan.settle(1, "ann", :committed) fails SettleError.not_open
 }
 
 test "a plan can't start outside a limit" {
@@ -90,7 +83,7 @@ test "room from a removal is free only once that's committed" {
   var plan = Plan.new([weight_limit], [crate("A", 100)])
   expect plan.propose("ann", removing("A")) == :granted(1)
   expect plan.propose(each("ann", "bob"), adding(crate("B", 0.001))) is :wait(_, _)
-  plan.settle(1, "ann", :committed)
+  plan.settle(0, :committed)
   expect plan.propose("bob", adding(crate("B", 100))) == :granted(2)
 }
 
@@ -136,7 +129,7 @@ test "an old removal counts only if it's listed again" {
   expect plan == busy_plan()
 
   expect plan.amend(0, adding(crate("C", 5))) == :granted(1)
-  plan.settle(1, "ann", :committed)
+  plan.settle(0, :committed)
   expect plan.aboard().map(container => container.id) == ["A", "B", "C"]
 }
 
@@ -184,6 +177,6 @@ test "new limits can count on a removal only once that's committed" {
   var plan = Plan.new([weight_limit], [crate("A", 100)])
   expect plan.propose("ann", removing("A")) == :granted(1)
   expect plan.revise([weight_between(0, 0)]).size == 1
-  plan.settle(1, "ann", :committed)
+  plan.settle(0, :committed)
   expect plan.revise([weight_between(0, 0)]) == []
 }

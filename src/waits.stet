@@ -1,7 +1,7 @@
 // Shows that a wait is over once the drafts that it named are settled.
 part of plan
 
-pub data Decision { number: Int, planner: Name, outcome: Outcome }
+pub data Decision { number: Int, outcome: Outcome }
 
 // Any drafts may be settled meanwhile, in any order and either way, but no new one is granted, and
 // the limits aren't revised. This is only here to be proved, since a claim can't call `settle`
@@ -16,9 +16,9 @@ pub fn a_wait_ends_with_its_drafts(take plan: Plan, change: Change, decisions: [
       if is_awaited(plan, draft, change) { named.has(draft.number) }
     }
 
+    at = plan.find_draft(decision.number) else continue
     spec before = plan
-    plan.settle(decision.number, decision.planner, decision.outcome) catch _ { continue }
-    spec at = before.drafts.find_where(draft => draft.number == decision.number) else 0
+    plan.settle(at, decision.outcome)
     prove every limit in plan.limits {
       if always_fits(before, change, limit) { always_fits(plan, change, limit) }
     } by {
