@@ -33,8 +33,7 @@ pub fn init(place: Path, limits: Input, cargo: Input?) {
 }
 
 pub fn read_proposal(place: Path, input: Input) -> Request<Change> {
-  // `folder.read` may start again, and so see a later commit.
-  read_request(folder.load(place), input, sheets.read_change)
+  read_request(folder.read_once_as_saved(place), input, sheets.read_change)
 }
 
 pub fn propose(
@@ -79,15 +78,15 @@ pub fn amend(
 ) -> Exit {
   claim before Console.print(_) { last folder.update returned _ }
 
-  // This comes before all that may be slow, or it could take a newer amendment for the old change.
-  // That includes `folder.read`, which may start again.
-  seen = folder.load(place)
+  seen = folder.read_once_as_saved(place)
   check_session(seen, number, session)
   draft = seen.open_draft(number)
   if draft.planner != planner { fail DraftError.belongs_to(number, draft.planner) }
 
   // A draft whose session has ended is reported without waiting for the input.
-  if seen.session_of(number) is not none { _ = folder.read(place).open_draft(number) }
+  if seen.session_of(number) is not none {
+    _ = folder.read_without_abandoned(place).open_draft(number)
+  }
 
   request = read_request(seen, input, sheets.read_change)
   answer = request.keep_asking(place, wait, (edit book) => {
@@ -111,7 +110,7 @@ pub fn amend(
 pub fn revise(place: Path, input: Input) -> Exit {
   claim before Console.print(_) { folder.update returned _ }
 
-  request = read_request(folder.load(place), input, sheets.read_limits)
+  request = read_request(folder.read_once_as_saved(place), input, sheets.read_limits)
   misfits = request.take_turn(place, (edit book) => {
     claim if succeeds and result.is_empty() { book.plan.limits == request.wanted }
 

@@ -13,6 +13,9 @@ import ./cargo { Container, Limit, Name }
 import ./plan { Draft, Plan, times_aboard }
 import ./sessions
 
+// As a Str, this would count as data in a path, which then follows no link out of the folder.
+const plan_name: Literal = "plan.json"
+
 data Saved {
   voyage: VoyageId = 0,  // The earliest plans were saved without one.
   ports: List<Name>,
@@ -36,11 +39,9 @@ pub fn FolderError.message(self) -> Text {
     :no_voyage => "there's no voyage here. Start one with init"
     :has_voyage => "there's already a voyage here"
     :replaced => "the voyage was replaced while this command ran"
-    :damaged(reason) => "plan.json is damaged: {reason}"
+    :damaged(reason) => "{plan_name} is damaged: {reason}"
   }
 }
-
-const plan_name = "plan.json"
 
 fn encode(book: Book) -> Text {
   plan = book.plan
@@ -87,8 +88,10 @@ fn or_no_voyage<T: Owned>(access: fn() -> T fails io.Error) -> T {
 
 pub fn open(place: Path) -> io.Folder { or_no_voyage(() => io.Folder.open_to_edit(place)) }
 
-// Returns the book as it was saved, with any drafts whose sessions have ended since.
-pub fn load(place: Path) -> Book { decode(or_no_voyage(() => io.read("{place}/plan.json"))) }
+// Returns the book as it is at this moment, even with drafts whose sessions have ended.
+pub fn read_once_as_saved(place: Path) -> Book {
+  decode(or_no_voyage(() => io.read("{place}/{plan_name}")))
+}
 
 // A session could commit its draft and end after the book was read. So the caller has to lock the
 // folder first, or see afterward that the plan hasn't changed.
@@ -112,15 +115,17 @@ fn drop_abandoned(folder: io.Folder, edit book: Book) {
   }
 }
 
-pub fn read(place: Path) -> Book {
+// Leaves out the drafts whose sessions have ended. That may take several readings, so the book may
+// have changes that were made after the call began.
+pub fn read_without_abandoned(place: Path) -> Book {
   // However many planners look, and however slowly, they keep nobody from committing.
   claim io.lock never called and io.Folder.lock never called
 
   loop {
-    saved = load(place)
+    saved = read_once_as_saved(place)
     var book = copy saved
     drop_abandoned(or_no_voyage(() => io.Folder.open_to_read(place)), edit book)
-    if book == saved or load(place) == saved { return book }
+    if book == saved or read_once_as_saved(place) == saved { return book }
   }
 }
 
@@ -178,7 +183,8 @@ pub fn update<R: Owned, E>(place: Path, change: fn(edit Book) -> R fails E) -> R
   result
 }
 
-// The kernel doesn't report a change that's made from another machine, so waiters also poll.
+// The watch misses the end of a session whose lock file was deleted, and a link that's pointed at
+// another folder. So waiters also poll.
 const poll_interval = 2s
 
 pub type FolderWatch { changes: file_watch.TreeWatch }

@@ -78,12 +78,12 @@ fn run(options: Options) -> Exit {
     :commit(number) => commands.close(place, planner_of(options), number, :committed)
     :drop(number) => commands.close(place, planner_of(options), number, :dropped)
     :show(number) => {
-      book = folder.read(place)
+      book = folder.read_without_abandoned(place)
       print(sheets.write_change(book.open_draft(number), book.ports))
     }
-    :status => print(report.status(folder.read(place)))
+    :status => print(report.status(folder.read_without_abandoned(place)))
     :cargo => {
-      book = folder.read(place)
+      book = folder.read_without_abandoned(place)
       print(sheets.write_cargo(book.plan.aboard(), book.ports))
     }
   }

@@ -26,7 +26,8 @@ pub fn Input.read<T: Owned>(self, parse: fn(Str) -> T fails BadSheet) -> T {
 // as the command first read it, and it names that one's ports by position.
 pub data Request<T> { wanted: T, seen: Book }
 
-// The input may be slow to come, so it's read while the folder isn't locked.
+// The input may be slow to come, so it's read while the folder isn't locked. `seen` has to be the
+// command's first reading, or the request could undo a change that was made after it began.
 pub fn read_request<T: Owned>(
   take seen: Book,
   input: Input,

@@ -4,8 +4,7 @@
 //
 // The byte is locked in two places, and either lock shows that the session is running:
 // - The folder itself, which can't be deleted while it has the plan.
-// - An empty file, which could be. But its closing wakes the planners who are waiting, and on a
-//   network file system only a file's lock is seen from other machines.
+// - An empty file, which could be. But its closing wakes the planners who are waiting.
 import io
 import system
 

@@ -122,6 +122,17 @@ test "plan.json may be a link to another file in the folder, and stays one" with
   })
 }
 
+test "a plan.json that links to a file outside the folder can still be looked at" with scenarios {
+  with_voyage(() => {
+    rearrange(() => {
+      io.rename("v/plan.json", "archived.json")
+      file_details.make_symlink("../archived.json", "v/plan.json")
+    })
+
+    expect run_command("v cargo") == CommandResult { stdout: cargo_sheet }
+  })
+}
+
 // --- Damaged plans
 
 test "a damaged plan is reported" with scenarios {
