@@ -17,10 +17,9 @@ fn read_row<T: csv.Csv + Owned>(row: csv.Reader) -> T {
   }
 }
 
-// Like `reader.next`, but a row has to be on one line, or two stray quotes could make one cell of
-// the rows between them. The first cell that has a line break begins on the line where its row
-// does.
-fn next_line(edit reader: csv.Reader) -> Bool {
+// Like `reader.next`, but fails if a cell has a line break, since two stray quotes could make one
+// cell of the rows between them. The first such cell begins on the line where its row does.
+fn next_row_without_line_break(edit reader: csv.Reader) -> Bool {
   problem = "a quoted cell has a line break in it"
   has_row = reader.next() catch e {
     if e.line > reader.line { fail bad_row(reader, problem) }
@@ -34,33 +33,37 @@ fn next_line(edit reader: csv.Reader) -> Bool {
   has_row
 }
 
-// Empties the blank rows and the unknown headings, which the reader would otherwise hold to its
-// rules, and puts the other headings in lower case. Each row stays on its line.
-fn tidy(text: Str, columns: [Text]) -> Text {
-  var reader = csv.reader(text, ','), writer = csv.Writer.for_programs(',', line_ending: :lf)
-  var tidied = "", line = 1
-  while next_line(edit reader) {
-    if reader.row.all(cell => cell.is_blank()) { continue }
-    if tidied.is_empty() {
-      headings = reader.row.map(cell => cell.trim().lower_ascii())
-      writer.write_row(headings.map(heading => if columns.has(heading) { heading } else { "" }))
-    } else {
-      writer.write_row(reader.row)
-    }
+// A copy of a sheet in which the blank rows and the unknown headings are empty, since the reader
+// would otherwise apply its rules to them. The other headings are in lower case, and each row stays
+// on its line.
+type TidySheet { columns: [Text], writer: csv.Writer, text: Text = "", next_line: Int = 1 }
 
-    tidied.add("\n".repeat(reader.line - line) + writer.take_text())
-    line = reader.line + 1
-  }
-
-  tidied
+fn TidySheet.new(columns: [Text]) -> TidySheet {
+  TidySheet { columns, writer: csv.Writer.for_programs(',', line_ending: :lf) }
 }
 
-// Asking for the first column keeps an empty or mistaken file from passing for a sheet with no
-// rows.
+fn TidySheet.add(edit self, reader: csv.Reader) {
+  if reader.row.all(cell => cell.is_blank()) { return }
+  if @text.is_empty() {
+    headings = reader.row.map(cell => cell.trim().lower_ascii())
+    @writer.write_row(headings.map(heading => if @columns.has(heading) { heading } else { "" }))
+  } else {
+    @writer.write_row(reader.row)
+  }
+
+  @text.add("\n".repeat(reader.line - @next_line) + @writer.take_text())
+  @next_line = reader.line + 1
+}
+
+// The whole sheet is checked for line breaks and stray quotes before any row is handled.
 fn for_each_row(text: Str, columns: [Text], handle: fn(csv.Reader) fails BadSheet) {
   {
-    tidied = tidy(text, columns)
-    var reader = csv.named_reader(tidied, ',')
+    var original = csv.reader(text, ','), tidy = TidySheet(columns)
+    while next_row_without_line_break(edit original) { tidy.add(original) }
+
+    // Asking for the first column keeps an empty or mistaken file from passing for a sheet with no
+    // rows.
+    var reader = csv.named_reader(tidy.text, ',')
     if not reader.names.has(columns[0]) {
       fail BadSheet { message: "the first line has to name the columns, including {columns[0]}" }
     }
@@ -94,8 +97,8 @@ fn LegRow.bounds(self, measure: Measure) -> (Amount, Amount) {
   }
 }
 
-fn Voyage.add_leg(edit self, row: csv.Reader) {
-  leg = read_row<LegRow>(row)
+// A mistake is reported at `row`, which the leg was read from.
+fn Voyage.add_leg(edit self, leg: LegRow, row: csv.Reader) {
   if @ports.is_empty() { @ports.push(leg.from) }
   last = @ports.size - 1
   if leg.from != @ports[last] {
@@ -119,7 +122,7 @@ fn Voyage.add_leg(edit self, row: csv.Reader) {
 
 pub fn read_voyage(text: Str) -> Voyage {
   var voyage = Voyage {}
-  for_each_row(text, csv.column_names<LegRow>(), row => voyage.add_leg(row))
+  for_each_row(text, csv.column_names<LegRow>(), row => voyage.add_leg(read_row<LegRow>(row), row))
   if voyage.ports.is_empty() { fail BadSheet { message: "it has no legs" } }
   voyage
 }
@@ -135,7 +138,7 @@ pub fn read_limits(text: Str, ports: [Name]) -> List<Limit> {
       fail bad_row(row, differ)
     }
 
-    voyage.add_leg(row)
+    voyage.add_leg(leg, row)
     legs += 1
   })
 
