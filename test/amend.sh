@@ -1,25 +1,10 @@
 #!/bin/sh
 # Amends drafts with the built program, $PROGRAM. It runs in an empty folder.
 set -eu
+. "$(dirname "$0")/helpers.sh"
 
-cat > limits.csv <<END
-from,to,min_weight,max_weight,min_trim,max_trim,min_list,max_list
-Oslo,Brest,0,100,-500,500,-50,50
-END
-
+taking 100 > limits.csv
 "$PROGRAM" v init limits.csv
-
-adding() { printf 'action,container,from,to,weight,forward,starboard\nadd,%s,Oslo,Brest,%s,0,0\n' "$1" "$2"; }
-
-# Waits up to 30 seconds for a file to have some text in it.
-await() {
-  for _ in $(seq 300); do
-    if grep -qsF -- "$2" "$1"; then return; fi
-    sleep 0.1
-  done
-  echo "expected '$2' in $1, but got: $(cat "$1")"
-  exit 1
-}
 
 # Ann makes her draft lighter thirty times, while bob waits for its room. He gets it only at 40 t.
 adding A 71 | "$PROGRAM" v draft - --as ann

@@ -1,6 +1,7 @@
 #!/bin/sh
 # Runs each command on a voyage of 30 legs with 100,000 containers, where half are in one draft.
 set -eu
+. "$(dirname "$0")/helpers.sh"
 
 awk 'BEGIN {
   print "from,to,min_weight,max_weight,min_trim,max_trim,min_list,max_list"
@@ -9,7 +10,7 @@ awk 'BEGIN {
 }' > limits.csv
 
 # Prints a change that adds this many containers of 20 t, all of which are aboard on the 15th leg.
-adding() {
+adding_many() {
   awk -v prefix="$1" -v count="$2" 'BEGIN {
     print "action,container,from,to,weight,forward,starboard"
     for (n = 0; n < count; n++)
@@ -17,8 +18,8 @@ adding() {
   }'
 }
 
-adding A 100000 > cargo.csv
-adding B 50000 > more.csv
+adding_many A 100000 > cargo.csv
+adding_many B 50000 > more.csv
 awk 'BEGIN { print "action,container"; for (n = 0; n < 50000; n++) print "remove,A" n }' > less.csv
 
 "$PROGRAM" v init limits.csv cargo.csv
@@ -35,20 +36,16 @@ tail -n +2 more.csv | cat shown.csv - | "$PROGRAM" v amend 1 - --as ann
 "$PROGRAM" v commit 1 --as ann
 printf 'amend more.csv\ncommit\n' | "$PROGRAM" v hold more.csv --as bob > session.out
 grep -x 'Draft 2 is amended.' session.out
-adding C 1 | "$PROGRAM" v draft - --as cy | grep -x 'Refused.'
+adding_many C 1 | "$PROGRAM" v draft - --as cy | grep -x 'Refused.'
 [ "$("$PROGRAM" v cargo | wc -l)" = 100001 ]
 
 # Ann corrects every container's weight, while bob waits to move them all at their old weights.
 "$PROGRAM" v cargo | awk -F, 'NR == 1 { print "action," $0; next }
   { print "remove," $1 ",,,,,"; print "add," $0 }' > moves.csv
 sed 's/^\(add,[^,]*,[^,]*,[^,]*\),20,/\1,19,/' moves.csv | "$PROGRAM" v draft - --as ann
-: > bob.out
 "$PROGRAM" v draft moves.csv --as bob --wait 60s > bob.out 2>&1 &
 bob=$!
-for _ in $(seq 600); do
-  if grep -q 'Wait for draft 3.' bob.out; then break; fi
-  sleep 0.1
-done
+await bob.out 'Wait for draft 3.'
 "$PROGRAM" v commit 3 --as ann
 code=0
 wait "$bob" || code=$?

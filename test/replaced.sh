@@ -2,9 +2,7 @@
 # Replaces a voyage's folder while the built program, $PROGRAM, is suspended during its turn there.
 # It runs in an empty folder.
 set -eu
-
-taking() { printf 'from,to,min_weight,max_weight,min_trim,max_trim,min_list,max_list\nOslo,Brest,0,%s,-500,500,-50,50\n' "$1"; }
-adding() { printf 'action,container,from,to,weight,forward,starboard\nadd,%s,Oslo,Brest,%s,0,0\n' "$1" "$2"; }
+. "$(dirname "$0")/helpers.sh"
 
 taking 100 > limits.csv
 taking 200 > roomy.csv

@@ -1,6 +1,8 @@
 #!/bin/sh
-# Tests the output and exit codes of the built program, $PROGRAM. It runs in an empty folder.
+# Races drafts and commits with the built program, $PROGRAM, and kills or disturbs its sessions.
+# It runs in an empty folder.
 set -eu
+. "$(dirname "$0")/helpers.sh"
 
 # Runs the program on the folder v, and checks its exit code and a part of what it prints.
 expect() {
@@ -14,26 +16,10 @@ expect() {
   fi
 }
 
-cat > limits.csv <<END
-from,to,min_weight,max_weight,min_trim,max_trim,min_list,max_list
-Oslo,Brest,0,100,-500,500,-50,50
-END
-
+taking 100 > limits.csv
 expect 1 'no voyage here' status
 expect 0 'Started a voyage of 1 leg' init limits.csv
 expect 0 '0 to +100' status
-
-adding() { printf 'action,container,from,to,weight,forward,starboard\nadd,%s,Oslo,Brest,%s,0,0\n' "$1" "$2"; }
-
-# Waits up to 30 seconds for a file to have some text in it.
-await() {
-  for _ in $(seq 300); do
-    if grep -qF -- "$2" "$1"; then return; fi
-    sleep 0.1
-  done
-  echo "expected '$2' in $1, but got: $(cat "$1")"
-  exit 1
-}
 
 # Forty planners each ask for 7 t at once, and there's room for just fourteen.
 for n in $(seq 40); do
