@@ -62,10 +62,10 @@
   up, with exit code 1, only if its draft is closed or is no longer its own, or if its input ends,
   which drops the draft.
 - A session counts as running while it has its locks in the folder. A folder that's renamed, or
-  whose files are restored, keeps them. A copy has none, even under the same name or as the folder's
-  new home on another disk, so the sessions' drafts are dropped there, and their planners learn of it
-  at `commit` or `amend`. If the locks can't be tested, as when the file `sessions` can't be read or
-  is a link, the draft keeps its room until it's dropped by its number.
+  whose files are restored, keeps them. A copy has none, even if it takes the folder's name, and
+  nor has a folder that's taken to another disk. The sessions' drafts are dropped there, and their
+  planners learn of it at `commit` or `amend`. If the locks can't be tested, as when the file
+  `sessions` can't be read or is a link, the draft keeps its room until it's dropped by its number.
 
 ### Replaced folders and failing disks
 - If the voyage is started again, even just like the old one, any change, amendment or revision that

@@ -173,8 +173,8 @@ total that couldn't happen.
 
 **A granted draft can always commit.** The plan never turns down your commit or drop of your own
 open draft. A commit makes just that draft's change, a drop leaves the cargo alone, and neither
-touches another draft. A closed draft has one outcome, and asking for the other one fails. Clearing
-away the drafts of ended sessions takes no other draft with them.
+touches another draft. Closing a draft again in the same way changes nothing, and asking for the
+other outcome fails. Clearing away the drafts of ended sessions takes no other draft with them.
 
 **You get the right answer.** A change is refused only if it couldn't be made however the open drafts
 end. It's granted just when it could be made however they end, no open draft has one of its
@@ -186,11 +186,13 @@ doubt. Once they're closed, you won't be told to wait again, unless another draf
 new limits were granted meanwhile. For an amendment's wait, that's only tested.
 
 **Amending is safe.** An amendment gets the answer that a new draft would get if yours had been
-dropped. A grant replaces just that draft's change, and any other answer changes nothing. It fails
-if the draft was closed or amended after the command read it.
+dropped, and gives others no more room than that drop would. A grant replaces just the draft's
+change, and keeps its number, its place and its session. Any other answer changes nothing. An
+amendment fails if the draft was closed or amended after the command read it.
 
 **New limits are safe.** They're taken just when the cargo fits them however the open drafts end, and
-they leave the cargo and the drafts as they were. A refusal changes nothing.
+they leave the cargo and the drafts as they were. A refusal changes nothing, and gives just the
+totals that could break them.
 
 **A move doesn't undo a correction.** It's granted only if each container that it moves still has the
 figures that the command read. That it also fails when a container has changed and changed back is
@@ -215,9 +217,9 @@ running out of memory or time.
 
 ## What's only tested
 
-- **Input and output.** Reading the CSV files and the command line is only tested, and so is all that's
-  printed, including exit codes and the reasons for a refusal. So is passing the right limits, change
-  and session to the proved code, and that a command reads the plan before its file.
+- **Input and output.** Reading the CSV files and the command line is only tested, and so is all
+  that's printed, including exit codes and the reasons for refusing a change. So is passing the right
+  limits, change and session to the proved code, and that a command reads the plan before its file.
 - **Planners and sessions.** Tests show that you can't amend a colleague's draft, that a session's
   end is noticed, and that a session outlasts a failed amendment or a damaged plan.
 - **The folder.** Tests cover starting a voyage, and waking a planner who waits. They show that a
